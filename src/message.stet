@@ -1,0 +1,13 @@
+// All that travels over the network. A message may be lost, repeated or overtaken.
+import ./vote { Vote }
+
+// A node's position in the list of nodes.
+pub type NodeId = Size
+
+// Opens an exchange. Each node numbers the exchanges that it opens, from 1.
+pub data Offer { from: NodeId, to: NodeId, exchange: Int, vote: Vote }
+
+// How an offer was decided. `share` is the opener's new vote, or none if the offer was declined.
+pub data Receipt { exchange: Int, share: Vote? }
+
+pub data Answer { from: NodeId, to: NodeId, receipt: Receipt }
