@@ -11,3 +11,5 @@ pub data Offer { from: NodeId, to: NodeId, exchange: Int, vote: Vote }
 pub data Receipt { exchange: Int, share: Vote? }
 
 pub data Answer { from: NodeId, to: NodeId, receipt: Receipt }
+
+pub type Message = offer(Offer) | answer(Answer)

@@ -1,0 +1,47 @@
+fn Network.held(self) -> List<Int> { @nodes.map(each => each.vote.weight) }
+
+fn Network.deliver_all(edit self) {
+  while not @wire.is_empty() { @deliver(0) }
+}
+
+test "weight whose answer was lost is recovered from the receipt" {
+  var network = Network([10, -4])
+  network.wake(0, 1)
+  network.deliver(0)
+  network.lose(0)
+  expect network.held() == [10, 3]
+  expect network.vote_due(0).weight == 3
+
+  network.wake(0, 1)
+  network.deliver_all()
+  expect network.held() == [3, 3]
+}
+
+type Id = Int where 0 <= it <= 2
+type Weight = Int where -5 <= it <= 5
+type Step = wake(Id, Id) | deliver(u8) | deliver_all | lose(u8) | duplicate(u8)
+
+fn Network.play(edit self, step: Step) {
+  match step {
+    :wake(id, contact) => @wake(id, contact)
+    :deliver_all => @deliver_all()
+    :deliver(at) => if @wire.size > 0 { @deliver(at % @wire.size) }
+    :lose(at) => if @wire.size > 0 { @lose(at % @wire.size) }
+    :duplicate(at) => if @wire.size > 0 { @duplicate(at % @wire.size) }
+  }
+}
+
+test "after any faults, one retry each ends every exchange with the total intact" (
+  votes: [Weight; 3],
+  steps: List<Step>,
+) {
+  var network = Network(votes.map(weight => Int(weight)))
+  for step in steps { network.play(step) }
+  for id in 0..3 {
+    if network.nodes[id].waiting_for is some(partner) { network.wake(id, partner) }
+  }
+
+  network.deliver_all()
+  expect network.nodes.all(each => each.waiting_for is none)
+  expect network.held().sum() == votes[0] + votes[1] + votes[2]
+}
