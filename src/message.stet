@@ -1,5 +1,5 @@
 // All that travels over the network. A message may be lost, repeated or overtaken.
-import ./vote { Vote }
+import ./vote { Stance, Vote }
 
 // A node's position in the list of nodes.
 pub type NodeId = Size
@@ -11,5 +11,10 @@ pub data Offer { from: NodeId, to: NodeId, exchange: Int, vote: Vote }
 pub data Receipt { exchange: Int, share: Vote? }
 
 pub data Answer { from: NodeId, to: NodeId, receipt: Receipt }
+
+// The collector asks a node how it stands in one of its counts.
+pub data Poll { to: NodeId, round: Int }
+
+pub data Report { from: NodeId, round: Int, stance: Stance }
 
 pub type Message = offer(Offer) | answer(Answer)

@@ -1,0 +1,30 @@
+// A head count of the nodes by stance, and what it shows.
+import ./vote { Side, Stance }
+
+pub type Verdict = win(Side) | tie
+
+pub type Census { counts: [Int; 5] }
+
+pub fn Census.of(stances: [Stance]) -> Census {
+  Census {
+    counts: [
+      stances.count(each => each == :plus),
+      stances.count(each => each == :leans_plus),
+      stances.count(each => each == :undecided),
+      stances.count(each => each == :leans_minus),
+      stances.count(each => each == :minus),
+    ],
+  }
+}
+
+pub fn Census.count(self, stance: Stance) -> Int { @counts[Int(stance)] }
+
+// Returns none while the nodes still disagree. Leanings alone never win, since a tie leaves stale
+// ones behind.
+pub fn Census.verdict(self) -> Verdict? {
+  if @count(:plus) == 0 and @count(:minus) == 0 { return :tie }
+  if @count(:undecided) > 0 { return none }
+  if @count(:minus) == 0 and @count(:leans_minus) == 0 { return :win(:plus) }
+  if @count(:plus) == 0 and @count(:leans_plus) == 0 { return :win(:minus) }
+  none
+}
