@@ -5,7 +5,7 @@ import ./vote { Stance, Vote }
 pub type NodeId = Size
 
 // Opens an exchange. Each node numbers the exchanges that it opens, from 1.
-pub data Offer { from: NodeId, to: NodeId, exchange: Int, vote: Vote }
+pub data Offer { from: NodeId, to: NodeId, exchange: Int, round: Int, vote: Vote }
 
 // How an offer was decided. `share` is the opener's new vote, or none if the offer was declined.
 pub data Receipt { exchange: Int, share: Vote? }
@@ -17,4 +17,4 @@ pub data Poll { to: NodeId, round: Int }
 
 pub data Report { from: NodeId, round: Int, stance: Stance }
 
-pub type Message = offer(Offer) | answer(Answer)
+pub type Message = offer(Offer) | answer(Answer) | poll(Poll) | report(Report)
