@@ -88,6 +88,14 @@ pub fn Network.wake_collector(edit self) {
   @wire.append(polls.map(poll => Message.poll(poll)))
 }
 
+// The rest of a crash is told by `lose`: the message in hand, the ones that were about to be sent,
+// and those that arrive while the node is down.
+pub fn Network.crash(edit self, id: NodeId) {
+  spec before = @nodes
+  @nodes[id].crash()
+  proof no_weight_moves(before, @nodes, @collector.round)
+}
+
 pub fn Network.lose(edit self, at: Size) { _ = @wire.swap_remove(at) }
 
 pub fn Network.duplicate(edit self, at: Size) { @wire.push(@wire[at]) }

@@ -37,6 +37,21 @@ test "a tie isn't called a win while the opposing vote is in an unfinished excha
   expect network.finish() == :tie
 }
 
+test "an exchange and a count both resume after a crash at each end" {
+  var network = Network([10, -4])
+  network.wake(0, 1)
+  network.deliver(0)
+  network.lose(0)
+  network.wake_collector()
+  network.deliver_all()
+  expect network.nodes[0].deferred_poll is not none
+
+  for id in 0..2 { network.crash(id) }
+  expect network.nodes[0].deferred_poll is none
+  expect network.finish() == :win(:plus)
+  expect network.held() == [3, 3]
+}
+
 // Carries on with no more faults. The meetings are random, since in a fixed rotation two opposite
 // votes can chase each other around a ring forever.
 fn Network.finish(edit self) -> Verdict? {
@@ -53,12 +68,21 @@ fn Network.finish(edit self) -> Verdict? {
 
 type Id = Int where 0 <= it <= 2
 type Weight = Int where -5 <= it <= 5
-type Step = wake(Id, Id) | wake_collector | deliver(u8) | deliver_all | lose(u8) | duplicate(u8)
+
+type Step =
+  | wake(Id, Id)
+  | wake_collector
+  | crash(Id)
+  | deliver(u8)
+  | deliver_all
+  | lose(u8)
+  | duplicate(u8)
 
 fn Network.play(edit self, step: Step) {
   match step {
     :wake(id, contact) => @wake(id, contact)
     :wake_collector => @wake_collector()
+    :crash(id) => @crash(id)
     :deliver_all => @deliver_all()
     :deliver(at) => if @wire.size > 0 { @deliver(at % @wire.size) }
     :lose(at) => if @wire.size > 0 { @lose(at % @wire.size) }

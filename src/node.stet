@@ -80,6 +80,9 @@ pub fn Node.receive_poll(edit self, poll: Poll) -> Report? {
   Report { from: @id, round: @round, stance: @counted.stance() }
 }
 
+// A deferred poll is the one thing that isn't saved. The collector will ask again.
+pub fn Node.crash(edit self) { @deferred_poll = none }
+
 fn Node.join(edit self, round: Int) {
   if round > @round {
     @round = round
