@@ -1,0 +1,84 @@
+// A contact graph with a vote on each node, and the text that describes one.
+import graph
+import ./message { NodeId }
+
+pub data Member { name: Text, vote: Int, contacts: List<NodeId> = [] }
+
+// It's connected and not empty, or else it would have no majority to find.
+pub type Group { pub readonly members: List<Member> }
+
+pub data InvalidGroup { reason: Text }
+
+// A link works both ways, and counts once however often it's listed.
+pub fn Group.new(votes: [(Text, Int)], links: [(NodeId, NodeId)]) -> Group {
+  if votes.is_empty() { fail InvalidGroup { reason: "there are no votes" } }
+
+  var members = votes.map(((name, vote)) => Member { name, vote })
+  var islands = graph.UnionFind()
+  for (a, b) in links {
+    members[a].contacts.push(b)
+    members[b].contacts.push(a)
+    _ = islands.union(a, b)
+  }
+
+  for id in 0..members.size {
+    if islands.find(id) != islands.find(0) {
+      fail InvalidGroup {
+        reason: "no chain of links joins {members[0].name} to {members[id].name}",
+      }
+    }
+
+    members[id].contacts.sort()
+    members[id].contacts.dedup()
+  }
+
+  Group { members }
+}
+
+pub fn Group.votes(self) -> List<Int> { @members.map(member => member.vote) }
+
+pub fn Group.total(self) -> i128 { @members.sum(member => i128(member.vote)) }
+
+pub fn Group.link_count(self) -> Int { @members.sum(member => member.contacts.size) / 2 }
+
+fn invalid_line(index: Int, reason: Str) -> InvalidGroup {
+  InvalidGroup { reason: "line {index + 1}: {reason}" }
+}
+
+// Reads lines of `vote NAME NUMBER` and `link NAME NAME`, in any order. A # begins a comment.
+pub fn Group.parse(text: Str) -> Group {
+  var ids = Map<Text, NodeId>()
+  var votes = List<(Text, Int)>()
+  var named_links = List<(Int, Text, Text)>()
+  for index, line in text.trim_prefix("\u{feff}").lines() {
+    match line.cut('#').0.words().list() {
+      [] => {}
+      ["vote", name, number] => {
+        if name.chars.any(c => c.is_unsafe_to_print()) {
+          fail invalid_line(index, "a name can't have control characters")
+        }
+
+        if ids.has(name) { fail invalid_line(index, "{name} already has a vote") }
+        vote = number.to_int()
+          else fail invalid_line(index, "a vote has to be a whole number that fits in 64 bits")
+        ids[name] = votes.size
+        votes.push((name, vote))
+      }
+      ["link", first, second] => named_links.push((index, first, second))
+      else => fail invalid_line(index, "expected `vote NAME NUMBER` or `link NAME NAME`")
+    }
+  }
+
+  var links = List<(NodeId, NodeId)>()
+  for (index, first, second) in named_links {
+    a = ids.get(first) else fail invalid_line(index, "{first} has no vote")
+    b = ids.get(second) else fail invalid_line(index, "{second} has no vote")
+    if a == b {
+      fail invalid_line(index, "{first} can't be linked to itself")
+    }
+
+    links.push((a, b))
+  }
+
+  Group(votes, links)
+}

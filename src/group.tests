@@ -1,0 +1,35 @@
+test "lines come in any order, with comments, blanks and repeated links" {
+  group = Group.parse(
+    "\u{feff}link a b # friends\r\n\r\nvote a +3\n\tvote  b -5\nlink b a\nvote c 0\nlink c b"
+  )
+  expect group.members == [
+    Member { name: "a", vote: 3, contacts: [1] },
+    Member { name: "b", vote: -5, contacts: [0, 2] },
+    Member { name: "c", vote: 0, contacts: [1] },
+  ]
+  expect group.total() == -2 and group.link_count() == 2
+}
+
+test "the total may be larger than any vote can be" {
+  most = Int.max_value()
+  expect Group.parse("vote a {most}\nvote b {most}\nlink a b").total() == i128(most) * 2
+}
+
+fn refusal(text: Str) -> Text {
+  _ = Group.parse(text) catch e { return e.reason }
+  "accepted"
+}
+
+test "each mistake is explained" {
+  expect refusal("# nothing") == "there are no votes"
+  expect refusal("vote a 1\nvote a 2") == "line 2: a already has a vote"
+  expect refusal("vote a 1\nlink a b") == "line 2: b has no vote"
+  expect refusal("link b a\nvote a 1") == "line 1: b has no vote"
+  expect refusal("vote a 1\nlink a a") == "line 2: a can't be linked to itself"
+  expect refusal("vote a 1\nvote b 1\nvote c 1\nlink a b") == "no chain of links joins a to c"
+  expect refusal("vote \u{1b}[2J 1") == "line 1: a name can't have control characters"
+  expect refusal(each("vote a", "link a b c", "edge a b"))
+    == "line 1: expected `vote NAME NUMBER` or `link NAME NAME`"
+  expect refusal(each("vote a 1.5", "vote a 9223372036854775808"))
+    == "line 1: a vote has to be a whole number that fits in 64 bits"
+}
