@@ -18,3 +18,13 @@ pub data Poll { to: NodeId, round: Int }
 pub data Report { from: NodeId, round: Int, stance: Stance }
 
 pub type Message = offer(Offer) | answer(Answer) | poll(Poll) | report(Report)
+
+// Returns none for a message to the collector.
+pub fn Message.recipient(self) -> NodeId? {
+  match self {
+    :offer(offer) => offer.to
+    :answer(answer) => answer.to
+    :poll(poll) => poll.to
+    :report(_) => none
+  }
+}

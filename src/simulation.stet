@@ -1,0 +1,187 @@
+// Drives a network at random, in continuous time, by Gillespie's method: each thing that can happen
+// has a rate, and the next is drawn in proportion. A node wakes once in a unit of time, on average.
+import random
+import ./group { Group }
+import ./message { Message, NodeId }
+import ./network { Network }
+
+pub type Chance = F64 where 0.0 <= it < 1.0, "has to be at least 0 and less than 1"
+
+// The bounds keep every rate finite.
+pub type Span = F64 where 1e-100 <= it <= 1e100, "has to be positive, from 1e-100 to 1e100"
+
+pub data Conditions {
+  loss: Chance = 0.0,         // of each copy of a message
+  duplication: Chance = 0.0,  // of each message
+  delay: Span = 0.05,         // a message's mean time on the wire
+  crash_rate: Chance = 0.0,   // for each node in a unit of time
+  downtime: Span = 5.0,       // the mean time until a crashed node is back
+}
+
+pub table CrashPoint | phrase: Str {
+  before_saving      | "before saving"
+  before_sending     | "between saving and sending"
+  after_sending      | "after sending"
+}
+
+pub type Event =
+  | sent(Message)
+  | duplicated(Message)
+  | delivered(Message)
+  | lost(Message)
+  | crashed(NodeId, CrashPoint)
+  | restarted(NodeId)
+
+// A failing node crashes partway through its next step, which is where a crash could do harm.
+type Health = up | failing(CrashPoint) | down
+
+type Cause = node_wakes | collector_wakes | message_arrives | node_fails | node_restarts
+
+pub type Simulation {
+  group: read Group,
+  conditions: Conditions,
+  rng: random.Rng,
+  pub readonly network: Network,
+  health: List<Health>,
+  down: List<NodeId> = [],
+  pub readonly time: F64 = 0.0,
+  next_step_at: F64 = 0.0,
+  pub readonly events: List<Event> = [],  // of the latest step
+}
+
+pub fn Simulation.new(group: Group, conditions: Conditions, seed: i128) -> Simulation {
+  var simulation = Simulation {
+    group,
+    conditions,
+    rng: random.new(seed),
+    network: Network(group.votes()),
+    health: List.filled(group.members.size, :up),
+  }
+
+  simulation.schedule_step()
+  simulation
+}
+
+// Takes one step. Returns false if the result is certified, or the time reaches `limit` first.
+pub fn Simulation.step(edit self, limit: F64) -> Bool {
+  if @network.collector.verdict is not none { return false }
+  if @next_step_at > limit {
+    @time = limit
+    return false
+  }
+
+  @time = @next_step_at
+  @events.clear()
+  cause = @rng.weighted(@rates()) else panic("the collector's rate is never 0")
+  match Cause.all[cause] {
+    :node_wakes => @wake_node()
+    :collector_wakes => @wake_collector()
+    :message_arrives => @deliver_message()
+    :node_fails => @fail_node()
+    :node_restarts => @restart_node()
+  }
+
+  @schedule_step()
+  true
+}
+
+fn Simulation.rates(self) -> [F64; 5] {
+  var rates = [0.0; 5]
+  for cause in Cause.all {
+    rates[Int(cause)] = match cause {
+      :node_wakes => F64(@health.size)
+      :collector_wakes => 1.0
+      :message_arrives => F64(@network.wire.size) / @conditions.delay
+      :node_fails => F64(@health.size) * @conditions.crash_rate
+      :node_restarts => F64(@down.size) / @conditions.downtime
+    }
+  }
+
+  rates
+}
+
+fn Simulation.schedule_step(edit self) {
+  @next_step_at = @time - (1.0 - @rng.float()).ln() / @rates().sum()
+}
+
+fn Simulation.wake_node(edit self) {
+  id = @rng.below(@health.size)
+  contact = @rng.choice(@group.members[id].contacts) else return  // A lone node has nobody to meet.
+  if not @begin_node_step(id) { return }
+  first_new = @network.wire.size
+  @network.wake(id, contact)
+  @end_node_step(id, first_new)
+}
+
+fn Simulation.wake_collector(edit self) {
+  first_new = @network.wire.size
+  @network.wake_collector()
+  @send(first_new)
+}
+
+fn Simulation.deliver_message(edit self) {
+  at = @rng.below(@network.wire.size)
+  arrival = @network.wire[at]
+  recipient = arrival.recipient()
+  if @rng.chance(@conditions.loss) or (recipient is some(id) and not @begin_node_step(id)) {
+    @lose(at)
+    return
+  }
+
+  first_new = @network.wire.size - 1
+  @network.deliver(at)
+  @events.push(:delivered(arrival))
+  if recipient is some(id) { @end_node_step(id, first_new) }
+}
+
+// Returns false if the node is down, or crashes before it has saved anything.
+fn Simulation.begin_node_step(edit self, id: NodeId) -> Bool {
+  if @health[id] == :failing(:before_saving) { @crash(id, :before_saving) }
+  @health[id] != :down
+}
+
+// The messages that the step made are on the wire from `first_new` on.
+fn Simulation.end_node_step(edit self, id: NodeId, first_new: Size) {
+  if @health[id] == :failing(:before_sending) {
+    for at in reverse first_new..@network.wire.size { @network.lose(at) }
+  } else {
+    @send(first_new)
+  }
+
+  if @health[id] is :failing(point) { @crash(id, point) }
+}
+
+fn Simulation.send(edit self, first_new: Size) {
+  end = @network.wire.size
+  for at in first_new..end {
+    @events.push(:sent(@network.wire[at]))
+    if @rng.chance(@conditions.duplication) {
+      @network.duplicate(at)
+      @events.push(:duplicated(@network.wire[at]))
+    }
+  }
+}
+
+fn Simulation.lose(edit self, at: Size) {
+  @events.push(:lost(@network.wire[at]))
+  @network.lose(at)
+}
+
+fn Simulation.fail_node(edit self) {
+  id = @rng.below(@health.size)
+  point = CrashPoint.all[@rng.below(CrashPoint.all.size)]
+  if @health[id] == :up { @health[id] = :failing(point) }
+}
+
+fn Simulation.crash(edit self, id: NodeId, point: CrashPoint) {
+  @network.crash(id)
+  @health[id] = :down
+  @down.push(id)
+  @events.push(:crashed(id, point))
+}
+
+fn Simulation.restart_node(edit self) {
+  id = @down.swap_remove(@rng.below(@down.size))
+  @health[id] = :up
+  @events.push(:restarted(id))
+}
