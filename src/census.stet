@@ -19,6 +19,13 @@ pub fn Census.of(stances: [Stance]) -> Census {
 
 pub fn Census.count(self, stance: Stance) -> Int { @counts[Int(stance)] }
 
+pub fn Census.move(edit self, from: Stance, to: Stance) {
+  @counts[Int(from)] -= 1
+  @counts[Int(to)] += 1
+}
+
+pub fn Census.is_contested(self) -> Bool { @count(:plus) > 0 and @count(:minus) > 0 }
+
 // Returns none while the nodes still disagree. Leanings alone never win, since a tie leaves stale
 // ones behind.
 pub fn Census.verdict(self) -> Verdict? {

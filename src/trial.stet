@@ -1,0 +1,82 @@
+// One simulation, measured from outside. Unlike the collector, a trial sees every node at once, and
+// nothing that it sees goes back to the nodes.
+import ./census { Census, Verdict }
+import ./group { Group }
+import ./simulation { Conditions, Event, Simulation }
+import ./vote { Stance }
+
+pub data Outcome {
+  verdict: Verdict? = none,
+  canceled_at: F64? = none,  // from when at most one side had weight
+  settled_at: F64? = none,   // from when every node backed the winner, or no weight was left
+  certified_at: F64? = none,
+  sent: Int = 0,
+  duplicated: Int = 0,
+  lost: Int = 0,
+  crashes: Int = 0,
+}
+
+pub type Trial {
+  pub readonly simulation: Simulation,
+  // These go by the votes that are due, so a meeting changes both of its nodes at the same moment.
+  pub readonly stances: List<Stance>,
+  pub readonly census: Census,
+  pub readonly outcome: Outcome = Outcome {},
+}
+
+pub fn Trial.new(group: Group, conditions: Conditions, seed: i128) -> Trial {
+  simulation = Simulation(group, conditions, seed)
+  stances = simulation.network.nodes.map(node => node.vote.stance())
+  var trial = Trial { simulation, census: Census.of(stances), stances }
+  trial.note_milestones()
+  trial
+}
+
+// Runs until the result is certified or the time is `limit`, and passes on each event with its
+// time.
+pub fn Trial.run_until(edit self, limit: F64, watch: fn(F64, Event)) {
+  while @simulation.step(limit) {
+    for at in 0..@simulation.events.size {
+      event = @simulation.events[at]
+      @note(event)
+      watch(@simulation.time, event)
+    }
+
+    @note_milestones()
+  }
+}
+
+fn Trial.note(edit self, event: Event) {
+  match event {
+    :sent(_) => @outcome.sent += 1
+    :duplicated(_) => @outcome.duplicated += 1
+    :lost(_) => @outcome.lost += 1
+    :crashed(_, _) => @outcome.crashes += 1
+    :delivered(:offer(offer)) => for id in [offer.from, offer.to] {
+      stance = @simulation.network.vote_due(id).stance()
+      @census.move(@stances[id], stance)
+      @stances[id] = stance
+    }
+    :delivered(_) | :restarted(_) => {}
+  }
+}
+
+fn Trial.note_milestones(edit self) {
+  now = @simulation.time
+  if @outcome.canceled_at is none and not @census.is_contested() { @outcome.canceled_at = now }
+  if @outcome.settled_at is none and @census.verdict() is not none { @outcome.settled_at = now }
+  if @simulation.network.collector.verdict is some(verdict) {
+    @outcome.verdict = verdict
+    @outcome.certified_at = now
+  }
+}
+
+pub fn Trial.weight_held(self) -> i128 {
+  @simulation.network.nodes.sum(node => i128(node.vote.weight))
+}
+
+// The weight that partners have given up, and that openers have yet to hear of.
+pub fn Trial.weight_in_transit(self) -> i128 {
+  network = @simulation.network
+  network.nodes.sum(node => i128(network.vote_due(node.id).weight) - node.vote.weight)
+}
