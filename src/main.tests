@@ -1,0 +1,57 @@
+// These tests run the real main on a simulated machine.
+import server/scenarios { CommandResult, run_command, write_file }
+
+const pair = "vote ann 7\nvote bo -2\nlink ann bo\n"
+
+fn with_tool(scene: fn()) {
+  scenarios.run(main, autostart: false, files: [("pair", pair)], scene)
+}
+
+fn refused(reason: Str) -> CommandResult {
+  CommandResult { exit_code: 2, stderr: "majority: {reason}\n" }
+}
+
+test "run prints a timeline and a certificate, and repeats them for the same seed" with scenarios {
+  with_tool(() => {
+    first = run_command("run pair")
+    expect first.exit_code == 0
+    lines = first.stdout.lines()
+    expect lines[0] == "2 nodes, 1 link, total +5"
+    expect lines[3] == "     time  +  p  .  m  -   held  in transit  nodes"
+    expect lines[4] == "      0.0  1  0  0  0  1     +5           0  +-"
+    expect lines[lines.size - 1].starts_with("certified: plus wins, at ")
+    expect run_command("run -", input: pair) == first
+    expect run_command("run pair --seed 2") != first
+  })
+}
+
+test "weight decides, and not the number of voters" with scenarios {
+  (vote, verdict) = each((1, "minus wins"), (2, "an exact tie"), (3, "plus wins"))
+  with_tool(() => {
+    input = "vote a {vote}\nvote b -1\nvote c -1\nlink a b\nlink b c"
+    expect run_command("run - --loss 0.5 --crash-rate 0.2", input: input).stdout
+      .contains("\ncertified: {verdict}, at ")
+  })
+}
+
+test "a run that's out of time announces nothing, and exits with 1" with scenarios {
+  with_tool(() => {
+    late = run_command("run pair --loss 0.99 --max-time 3")
+    expect late.exit_code == 1
+    expect late.stdout.ends_with("settled:   not yet\ncertified: nothing by 3.0\n")
+  })
+}
+
+test "mistakes in the input and the options are explained" with scenarios {
+  with_tool(() => {
+    write_file("binary", [u8(255)])
+    expect run_command("run binary") == refused("binary: it isn't UTF-8 text")
+    expect run_command("run missing") == refused("missing: no such file or folder")
+    expect run_command("run -", input: "link a b")
+      == refused("standard input: line 1: a has no vote")
+    expect run_command("run pair --loss 1")
+      == refused("--loss: has to be at least 0 and less than 1 (see --help)")
+    expect run_command("run pair --delay 0")
+      == refused("--delay: has to be positive, from 1e-100 to 1e100 (see --help)")
+  })
+}

@@ -1,0 +1,36 @@
+// The command line. The comments here are its help.
+import cli
+import ./simulation { Chance, Conditions, Span }
+
+pub type Command =
+  | run(file: cli.FileOrDash)  // follow one vote, from lines of `vote NAME N` and `link NAME NAME`
+
+// Finds an exact majority by pairwise meetings, on a simulated network. In a unit of time, each
+// node wakes once on average.
+pub data Options {
+  seed: Int = 1,               // the same seed gives the same run
+  loss: Chance = 0.1,          // the chance that a message is lost
+  duplication: Chance = 0.05,  // the chance that a message is sent twice
+  delay: Span = 0.05,          // a message's mean travel time
+  crash_rate: Chance = 0.01,   // crashes per node in a unit of time
+  downtime: Span = 2.0,        // the mean time that a crashed node stays down
+  max_time: Span?,             // give up on a trial at this time
+  command: Command,
+}
+
+pub Options is cli.Cli { command as "COMMAND" }
+pub Command is cli.Cli
+
+pub fn Options.conditions(self) -> Conditions {
+  Conditions {
+    loss: @loss,
+    duplication: @duplication,
+    delay: @delay,
+    crash_rate: @crash_rate,
+    downtime: @downtime,
+  }
+}
+
+pub fn Options.time_limit(self) -> F64 {
+  if @max_time is some(limit) { limit } else { F64.infinity() }
+}

@@ -1,0 +1,84 @@
+// Tells how one trial went, a line at a time.
+import ./census { Verdict }
+import ./group { Group }
+import ./trial { Trial }
+import ./vote { Stance }
+
+// How many nodes a row of the timeline draws.
+const strip_width = 64
+
+// Runs the trial to its end. The time doubles from row to row, since the last votes are the
+// slowest.
+pub fn tell(edit trial: Trial, group: Group, limit: F64, print: fn(Str)) {
+  size = "{group.members.size.with_noun("node", "nodes")}, {group.link_count().with_noun("link", "links")}"
+  print("{size}, total {signed(group.total())}")
+  print("+ and - hold weight, p and m only lean plus or minus, . is undecided")
+  print("")
+  print(heading(group.members.size))
+  print(row(trial))
+
+  var next_row_at = 1.0
+  while trial.outcome.verdict is none and trial.simulation.time < limit {
+    trial.run_until(min(next_row_at, limit), (_, _) => {})
+    print(row(trial))
+    next_row_at *= 2.0
+  }
+
+  print("")
+  for line in summary(trial) { print(line) }
+}
+
+pub fn signed(number: i128) -> Text {
+  if number > 0 { "+{number}" } else { "{number}" }
+}
+
+fn heading(node_count: Int) -> Text {
+  counts = Stance.all.map(stance => stance.symbol.pad_start(count_width(node_count)))
+  strip = if node_count > strip_width { "first {strip_width} nodes" } else { "nodes" }
+  columns("time", counts, "held", "in transit", strip)
+}
+
+fn row(trial: Trial) -> Text {
+  width = count_width(trial.stances.size)
+  columns(
+    trial.simulation.time.to_fixed(1),
+    Stance.all.map(stance => "{trial.census.count(stance)}".pad_start(width)),
+    signed(trial.weight_held()),
+    signed(trial.weight_in_transit()),
+    trial.stances.first_items(strip_width).map(stance => stance.symbol).join(""),
+  )
+}
+
+fn count_width(node_count: Int) -> Int { "{node_count}".size + 1 }
+
+fn columns(time: Str, counts: [Text], held: Str, in_transit: Str, strip: Str) -> Text {
+  "{time.pad_start(9)} {counts.join(" ")} {held.pad_start(6)} {in_transit.pad_start(11)}  {strip}"
+}
+
+fn summary(trial: Trial) -> List<Text> {
+  outcome = trial.outcome
+  now = trial.simulation.time.to_fixed(1)
+  certificate = match outcome.verdict {
+    some(verdict) =>
+      "{announcement(verdict)}, at {now}, by count {trial.simulation.network.collector.round}"
+    none => "nothing by {now}"
+  }
+
+  [
+    "messages:  {outcome.sent} sent, {outcome.duplicated} duplicated, {outcome.lost} lost",
+    "crashes:   {outcome.crashes}",
+    "canceled:  {milestone(outcome.canceled_at)}",
+    "settled:   {milestone(outcome.settled_at)}",
+    "certified: {certificate}",
+  ]
+}
+
+fn milestone(time: F64?) -> Text {
+  if time is some(at) { "at {at.to_fixed(1)}" } else { "not yet" }
+}
+
+table announcement(verdict: Verdict) -> Str {
+  :win(:plus)  => "plus wins"
+  :win(:minus) => "minus wins"
+  :tie         => "an exact tie"
+}
