@@ -14,16 +14,16 @@ fn read_group(file: cli.FileOrDash) -> Group {
   Group.parse(text) catch e { fail InvalidGroup { reason: "{name}: {e.reason}" } }
 }
 
-fn run(options: Options, file: cli.FileOrDash) -> u8 {
+fn run(options: Options, file: cli.FileOrDash, is_traced: Bool) -> u8 {
   group = read_group(file)
   var trial = Trial(group, options.conditions(), options.seed)
-  story.tell(edit trial, group, options.time_limit(), line => Console.print(line))
+  story.tell(edit trial, group, options.time_limit(), is_traced, line => Console.print(line))
   if trial.outcome.verdict is none { 1 } else { 0 }
 }
 
 fn dispatch(options: Options) -> u8 {
   match options.command {
-    :run(file) => run(options, file)
+    :run(file, how) => run(options, file, how.trace)
   }
 }
 

@@ -55,3 +55,12 @@ test "mistakes in the input and the options are explained" with scenarios {
       == refused("--delay: has to be positive, from 1e-100 to 1e100 (see --help)")
   })
 }
+
+test "a trace shows the handshake, and doesn't change the run" with scenarios {
+  with_tool(() => {
+    plain = run_command("run pair").stdout
+    traced = run_command("run pair --trace").stdout
+    expect traced.contains("ann -> bo: offer #1, I hold ") and traced.contains(", your share is ")
+    expect traced.lines().filter(line => plain.lines().has(line)) == plain.lines()
+  })
+}

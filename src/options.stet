@@ -3,7 +3,11 @@ import cli
 import ./simulation { Chance, Conditions, Span }
 
 pub type Command =
-  | run(file: cli.FileOrDash)  // follow one vote, from lines of `vote NAME N` and `link NAME NAME`
+  | run(file: cli.FileOrDash, Run)  // follow one vote. FILE has `vote NAME N` and `link NAME NAME`
+
+pub data Run {
+  trace: Bool,  // print every message and crash
+}
 
 // Finds an exact majority by pairwise meetings, on a simulated network. In a unit of time, each
 // node wakes once on average.
@@ -20,6 +24,7 @@ pub data Options {
 
 pub Options is cli.Cli { command as "COMMAND" }
 pub Command is cli.Cli
+pub Run is cli.Cli
 
 pub fn Options.conditions(self) -> Conditions {
   Conditions {

@@ -1,6 +1,7 @@
 // Tells how one trial went, a line at a time.
 import ./census { Verdict }
 import ./group { Group }
+import ./narration
 import ./trial { Trial }
 import ./vote { Stance }
 
@@ -9,7 +10,7 @@ const strip_width = 64
 
 // Runs the trial to its end. The time doubles from row to row, since the last votes are the
 // slowest.
-pub fn tell(edit trial: Trial, group: Group, limit: F64, print: fn(Str)) {
+pub fn tell(edit trial: Trial, group: Group, limit: F64, is_traced: Bool, print: fn(Str)) {
   size = "{group.members.size.with_noun("node", "nodes")}, {group.link_count().with_noun("link", "links")}"
   print("{size}, total {signed(group.total())}")
   print("+ and - hold weight, p and m only lean plus or minus, . is undecided")
@@ -19,7 +20,12 @@ pub fn tell(edit trial: Trial, group: Group, limit: F64, print: fn(Str)) {
 
   var next_row_at = 1.0
   while trial.outcome.verdict is none and trial.simulation.time < limit {
-    trial.run_until(min(next_row_at, limit), (_, _) => {})
+    trial.run_until(min(next_row_at, limit), (time, event) => {
+      if is_traced {
+        print("{time.to_fixed(3).pad_start(11)}  {narration.describe(event, group)}")
+      }
+    })
+
     print(row(trial))
     next_row_at *= 2.0
   }

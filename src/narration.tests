@@ -1,0 +1,15 @@
+import ./message { Answer, Poll, Receipt, Report }
+import ./samples { line_of }
+
+fn said(event: Event) -> Text { describe(event, line_of([1, -1])) }
+
+test "events name their nodes" {
+  refusal = Answer { from: 1, to: 0, receipt: Receipt { exchange: 4, share: none } }
+  expect said(:lost(:answer(refusal))) == "lost       n1 -> n0: answer #4, declined"
+  expect said(:duplicated(:poll(Poll { to: 1, round: 2 })))
+    == "duplicated (collector) -> n1: poll for count 2"
+  expect said(:sent(:report(Report { from: 0, round: 2, stance: :plus })))
+    == "sent       n0 -> (collector): plus in count 2"
+  expect said(:crashed(1, :before_sending)) == "crashed    n1, between saving and sending"
+  expect said(:restarted(1)) == "restarted  n1"
+}
