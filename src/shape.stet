@@ -1,0 +1,52 @@
+// Standard contact graphs, and votes with a chosen margin.
+import random
+import ./group { Group }
+import ./message { NodeId }
+
+pub type Shape = complete | random | grid | star | ring | line
+
+// Union-find numbers its nodes in 32 bits.
+pub type NodeCount = Int where 1 <= it <= 4_294_967_295
+
+// Returns a group in which everyone abstains. Only a random graph uses `rng`.
+pub fn Shape.build(self, size: NodeCount, edit rng: random.Rng) -> Group {
+  Group(List.filled_by(size, id => ("n{id}", 0)), @links(size, edit rng)) catch _ {
+    panic("every shape is connected")
+  }
+}
+
+// Each node is linked to at least one earlier node, which keeps the graph connected.
+fn Shape.links(self, size: NodeCount, edit rng: random.Rng) -> List<(NodeId, NodeId)> {
+  var links = List<(NodeId, NodeId)>()
+  width = (size - 1).isqrt() + 1
+  for id in 1..size {
+    match self {
+      :complete => for earlier in 0..id { links.push((earlier, id)) }
+      :random => {
+        links.push((rng.below(id), id))
+        links.push(((id + rng.between(1, size - 1)) % size, id))
+      }
+      :grid => {
+        if id % width > 0 { links.push((id - 1, id)) }
+        if id >= width { links.push((id - width, id)) }
+      }
+      :star => links.push((0, id))
+      :ring | :line => links.push((id - 1, id))
+    }
+  }
+
+  if self == :ring and size > 2 { links.push((0, size - 1)) }
+  links
+}
+
+// Returns votes of +1 and -1 that add up to `margin`. One node abstains if they can't otherwise.
+pub fn votes_with_margin(size: Size, margin: Int) -> List<Int> {
+  require -size <= margin <= size
+  claim result.size == size and result.sum() == margin
+
+  spare = size - margin.abs()
+  List.filled(margin.abs(), margin.sign())
+    + List.filled(spare / 2, 1)
+    + List.filled(spare / 2, -1)
+    + List.filled(spare % 2, 0)
+}
