@@ -37,6 +37,12 @@ pub fn Group.new(votes: [(Text, Int)], links: [(NodeId, NodeId)]) -> Group {
 
 pub fn Group.votes(self) -> List<Int> { @members.map(member => member.vote) }
 
+pub fn Group.with_votes(self, votes: [Int]) -> Group {
+  require votes.size == @members.size
+
+  Group { members: List.filled_by(votes.size, id => Member { ..@members[id], vote: votes[id] }) }
+}
+
 pub fn Group.total(self) -> i128 { @members.sum(member => i128(member.vote)) }
 
 pub fn Group.link_count(self) -> Int { @members.sum(member => member.contacts.size) / 2 }

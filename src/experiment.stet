@@ -1,0 +1,62 @@
+// Many trials on one graph with one margin.
+import parallel
+import random
+import ./group { Group, InvalidGroup }
+import ./shape { votes_with_margin }
+import ./simulation { Conditions }
+import ./trial { Outcome, Trial }
+
+// With a margin, each trial deals out new votes. Without one, it uses the group's own.
+pub type Experiment { pub readonly label: Text, pub readonly group: Group, margin: Int? }
+
+pub data Measurement { seed: Int, outcome: Outcome }
+
+pub fn Experiment.new(label: Str, take group: Group, margin: Int?) -> Experiment {
+  size = group.members.size
+  if margin is some(wanted) and not (-size <= wanted <= size) {
+    fail InvalidGroup {
+      reason: "{label}: {size.with_noun("node", "nodes")} can't have a margin of {wanted}",
+    }
+  }
+
+  Experiment { label, group, margin }
+}
+
+pub fn Experiment.total(self) -> i128 {
+  if @margin is some(margin) { margin } else { @group.total() }
+}
+
+// The trials' seeds are drawn, and not counted up, so that nearby seeds share no trials.
+pub fn Experiment.measure(
+  self,
+  conditions: Conditions,
+  limit: F64,
+  trials: Size,
+  seed: Int,
+) -> List<Measurement> {
+  var rng = random.new(seed)
+  seeds = List.filled_by(trials, _ => rng.below(1 << 48))  // A spreadsheet keeps 15 digits.
+  parallel.map(seeds, trial_seed => {
+    group = @deal(trial_seed)
+    var trial = Trial(group, conditions, trial_seed)
+    trial.run_until(limit, (_, _) => {})
+    Measurement { seed: trial_seed, outcome: trial.outcome }
+  })
+}
+
+fn Experiment.deal(self, seed: Int) -> Group {
+  margin = @margin else return @group
+  var votes = votes_with_margin(@group.members.size, margin)
+  var rng = random.stream(seed, 1)  // The simulation has stream 0.
+  rng.shuffle(edit votes)
+  @group.with_votes(votes)
+}
+
+// Returns the time by which `percent` of the trials were done, or none if too few ever were.
+// Unfinished trials count as the slowest, since leaving them out would flatter a slow graph.
+pub fn percentile(times: [F64?], percent: Int) -> F64? {
+  require not times.is_empty(), 1 <= percent <= 100
+
+  finished = times.filter_map(time => time).sorted_by(time => time)
+  finished.get((times.size * percent).ceil_div(100) - 1)
+}
