@@ -2,8 +2,9 @@
 import cli
 import io
 import system
+import ./comparison { Row }
 import ./group { Group, InvalidGroup }
-import ./options { Options }
+import ./options { Compare, Options }
 import ./story
 import ./trial { Trial }
 
@@ -21,9 +22,28 @@ fn run(options: Options, file: cli.FileOrDash, is_traced: Bool) -> u8 {
   if trial.outcome.verdict is none { 1 } else { 0 }
 }
 
+fn compare(options: Options, files: [cli.FileOrDash], request: Compare) -> u8 {
+  supplied = files.map(file => ("{file.text()}", read_group(file)))
+  rows = comparison.plan(request, supplied, options.seed).map(experiment => Row {
+    label: experiment.label,
+    nodes: experiment.group.members.size,
+    margin: experiment.total(),
+    trials: experiment.measure(
+      options.conditions(),
+      options.time_limit(),
+      request.trials,
+      options.seed,
+    ),
+  })
+
+  Console.print(comparison.as_table(rows))
+  if rows.all(row => row.trials.all(trial => trial.outcome.verdict is not none)) { 0 } else { 1 }
+}
+
 fn dispatch(options: Options) -> u8 {
   match options.command {
     :run(file, how) => run(options, file, how.trace)
+    :compare(files, request) => compare(options, files, request)
   }
 }
 

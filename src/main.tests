@@ -64,3 +64,27 @@ test "a trace shows the handshake, and doesn't change the run" with scenarios {
     expect traced.lines().filter(line => plain.lines().has(line)) == plain.lines()
   })
 }
+
+test "compare sets a file beside standard graphs, the same way each time" with scenarios {
+  with_tool(() => {
+    command = "compare pair --graph ring --nodes 5 --margin -1 --margin 0 --trials 3"
+    first = run_command(command)
+    expect first.exit_code == 0
+    expect first.stdout.lines()[1..5].map(line => "{line.cut_text("3/3").0.trim()}") == [
+      "pair       2      -1  minus wins",
+      "pair       2       0  an exact tie",
+      "ring       5      -1  minus wins",
+      "ring       5       0  an exact tie",
+    ]
+    expect run_command(command) == first
+  })
+}
+
+test "compare reports unfinished trials and impossible margins" with scenarios {
+  with_tool(() => {
+    expect run_command("compare --graph line --trials 2 --max-time 1").exit_code == 1
+    expect run_command("compare pair --margin 3")
+      == refused("pair: 2 nodes can't have a margin of 3")
+    expect run_command("compare --trials 0").exit_code == 2
+  })
+}

@@ -1,13 +1,26 @@
 // The command line. The comments here are its help.
 import cli
+import ./shape { NodeCount, Shape }
 import ./simulation { Chance, Conditions, Span }
 
 pub type Command =
   | run(file: cli.FileOrDash, Run)  // follow one vote. FILE has `vote NAME N` and `link NAME NAME`
+  // compare settling times across graphs and margins
+  | compare(files: List<cli.FileOrDash>, Compare)
 
 pub data Run {
   trace: Bool,  // print every message and crash
 }
+
+pub data Compare {
+  graph: List<Shape>,      // a standard graph (all of them, if there are no files)
+  nodes: List<NodeCount>,  // a size for the standard graphs (36 by default)
+  // deal out votes of +1 and -1 with this total (by default 0, 1, 2 and 8, or a file's own votes)
+  margin: List<Int>,
+  trials: TrialCount = 25,  // how many runs of each
+}
+
+pub type TrialCount = Int where 1 <= it <= 4_294_967_295
 
 // Finds an exact majority by pairwise meetings, on a simulated network. In a unit of time, each
 // node wakes once on average.
@@ -25,6 +38,7 @@ pub data Options {
 pub Options is cli.Cli { command as "COMMAND" }
 pub Command is cli.Cli
 pub Run is cli.Cli
+pub Compare is cli.Cli { graph as "--graph" }
 
 pub fn Options.conditions(self) -> Conditions {
   Conditions {

@@ -83,7 +83,7 @@ fn milestone(time: F64?) -> Text {
   if time is some(at) { "at {at.to_fixed(1)}" } else { "not yet" }
 }
 
-table announcement(verdict: Verdict) -> Str {
+pub table announcement(verdict: Verdict) -> Str {
   :win(:plus)  => "plus wins"
   :win(:minus) => "minus wins"
   :tie         => "an exact tie"

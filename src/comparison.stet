@@ -1,0 +1,98 @@
+// Chooses the experiments that `compare` runs, and sets their results side by side.
+import random
+import unicode
+import ./experiment { Experiment, Measurement, percentile }
+import ./group { Group }
+import ./options { Compare }
+import ./shape { NodeCount, Shape }
+import ./story { announcement, signed }
+
+const default_sizes: List<NodeCount> = [36]
+const default_margins: List<Int> = [0, 1, 2, 8]
+const bar_width = 24
+
+// The trials of one experiment.
+pub data Row { label: Text, nodes: Int, margin: i128, trials: List<Measurement> }
+
+// Returns the experiments on the user's own groups, and then those on standard graphs.
+pub fn plan(request: Compare, supplied: [(Text, Group)], seed: Int) -> List<Experiment> {
+  var experiments = List<Experiment>()
+  for (label, group) in supplied {
+    if request.margin.is_empty() { experiments.push(Experiment(label, group, none)) }
+    for margin in request.margin { experiments.push(Experiment(label, group, margin)) }
+  }
+
+  wants_every_shape =
+    request.graph.is_empty() and (supplied.is_empty() or not request.nodes.is_empty())
+  shapes: List<Shape> = if wants_every_shape { Shape.all } else { request.graph }
+  sizes = if request.nodes.is_empty() { default_sizes } else { request.nodes }
+  for shape in shapes {
+    for size in sizes {
+      var rng = random.stream(seed, 2)  // Streams 0 and 1 are the trials'.
+      group = shape.build(size, edit rng)
+      margins = if request.margin.is_empty() {
+        default_margins.filter(margin => margin <= size)
+      } else {
+        request.margin
+      }
+
+      for margin in margins { experiments.push(Experiment(shape.name, group, margin)) }
+    }
+  }
+
+  experiments
+}
+
+pub fn as_table(rows: [Row]) -> Text {
+  slowest = rows.filter_map(row => row.settled_by(50)).max_by(time => time) else 0.0
+  var cells: List<List<Text>> = [
+    ["graph", "nodes", "margin", "verdict", "trials", "certified", "settled", "10%", "90%"],
+  ]
+  for row in rows {
+    verdicts = row.trials.filter_map(trial => trial.outcome.verdict)
+    cells.push([
+      row.label,
+      "{row.nodes}",
+      signed(row.margin),
+      if verdicts.first() is some(verdict) { announcement(verdict) } else { "none" },
+      "{verdicts.size}/{row.trials.size}",
+      time_cell(percentile(row.trials.map(trial => trial.outcome.certified_at), 50)),
+      time_cell(row.settled_by(50)),
+      time_cell(row.settled_by(10)),
+      time_cell(row.settled_by(90)),
+      bar(row.settled_by(50), slowest),
+    ])
+  }
+
+  unicode.format_table(cells, [
+    :left,
+    :right,
+    :right,
+    :left,
+    :right,
+    :right,
+    :right,
+    :right,
+    :right,
+  ]) + legend
+}
+
+const legend = """
+
+  Certified and settled are median times. 10% and 90% are percentiles of the settling
+  time, and the bar is its median. A ? means that --max-time came first.
+  """
+
+fn Row.settled_by(self, percent: Int) -> F64? {
+  percentile(@trials.map(trial => trial.outcome.settled_at), percent)
+}
+
+fn time_cell(time: F64?) -> Text {
+  if time is some(at) { at.to_fixed(1) } else { "?" }
+}
+
+fn bar(median: F64?, slowest: F64) -> Text {
+  time = median else return ""
+  if time == 0.0 { return "" }
+  "#".repeat((time / slowest * F64(bar_width)).ceil().to_int_clamped(1, bar_width))
+}

@@ -1,0 +1,52 @@
+import ./samples { line_of }
+import ./trial { Outcome }
+
+const no_options = Compare { graph: [], nodes: [], margin: [] }
+
+fn planned(request: Compare, supplied: [(Text, Group)] = []) -> List<Text> {
+  plan(request, supplied, 1).map(each => "{each.label} {each.group.members.size} {each.total()}")
+}
+
+test "with no options, every shape is tried with the margins that fit it" {
+  expect planned(no_options).size == 24
+  expect planned(Compare { ..no_options, graph: [:star], nodes: [1, 3] })
+    == ["star 1 0", "star 1 1", "star 3 0", "star 3 1", "star 3 2"]
+}
+
+test "a file keeps its votes and stands alone, unless more is asked for" {
+  supplied: List<(Text, Group)> = [("mine", line_of([9, -2]))]
+  expect planned(no_options, supplied) == ["mine 2 7"]
+  expect planned(Compare { ..no_options, margin: [1], graph: [:ring] }, supplied)
+    == ["mine 2 1", "ring 36 1"]
+  expect planned(Compare { ..no_options, margin: [1], nodes: [2] }, supplied).size == 7
+}
+
+fn win_at(time: F64) -> Measurement {
+  outcome = Outcome {
+    verdict: :win(:plus),
+    canceled_at: 0.0,
+    settled_at: time,
+    certified_at: time + 1.0,
+  }
+
+  Measurement { seed: 5, outcome }
+}
+
+const unfinished = Measurement {
+  seed: 6,
+  outcome: Outcome { sent: 9, duplicated: 1, lost: 2, crashes: 3 },
+}
+
+test "the table shows medians and spreads, and owns up to unfinished trials" {
+  rows = [
+    Row { label: "slow", nodes: 9, margin: 1, trials: [win_at(48.0), unfinished, win_at(20.0)] },
+    Row { label: "fast", nodes: 9, margin: 3, trials: [win_at(6.0), win_at(2.0), win_at(9.0)] },
+    Row { label: "stuck", nodes: 9, margin: 0, trials: [unfinished] },
+  ]
+  expect as_table(rows).lines()[..4] == [
+    "graph  nodes  margin  verdict    trials  certified  settled   10%  90%",
+    "slow       9      +1  plus wins     2/3       49.0     48.0  20.0    ?  {"#".repeat(24)}",
+    "fast       9      +3  plus wins     3/3        7.0      6.0   2.0  9.0  ###",
+    "stuck      9       0  none          0/1          ?        ?     ?    ?",
+  ]
+}
