@@ -1,6 +1,8 @@
 // Chooses the experiments that `compare` runs, and sets their results side by side.
+import csv
 import random
 import unicode
+import ./census { Verdict }
 import ./experiment { Experiment, Measurement, percentile }
 import ./group { Group }
 import ./options { Compare }
@@ -54,7 +56,7 @@ pub fn as_table(rows: [Row]) -> Text {
       row.label,
       "{row.nodes}",
       signed(row.margin),
-      if verdicts.first() is some(verdict) { announcement(verdict) } else { "none" },
+      verdict_cell(verdicts.first()),
       "{verdicts.size}/{row.trials.size}",
       time_cell(percentile(row.trials.map(trial => trial.outcome.certified_at), 50)),
       time_cell(row.settled_by(50)),
@@ -87,6 +89,10 @@ fn Row.settled_by(self, percent: Int) -> F64? {
   percentile(@trials.map(trial => trial.outcome.settled_at), percent)
 }
 
+fn verdict_cell(verdict: Verdict?) -> Text {
+  if verdict is some(certified) { announcement(certified) } else { "none" }
+}
+
 fn time_cell(time: F64?) -> Text {
   if time is some(at) { at.to_fixed(1) } else { "?" }
 }
@@ -95,4 +101,33 @@ fn bar(median: F64?, slowest: F64) -> Text {
   time = median else return ""
   if time == 0.0 { return "" }
   "#".repeat((time / slowest * F64(bar_width)).ceil().to_int_clamped(1, bar_width))
+}
+
+// Has a line for each trial. A time that wasn't reached is left empty.
+pub fn as_csv(rows: [Row]) -> Text {
+  var text =
+    "graph,nodes,margin,seed,verdict,canceled,settled,certified,sent,duplicated,lost,crashes\n"
+  for row in rows {
+    for trial in row.trials {
+      outcome = trial.outcome
+      var cells: List<Text> = [
+        row.label,
+        "{row.nodes}",
+        "{row.margin}",
+        "{trial.seed}",
+        verdict_cell(outcome.verdict),
+      ]
+      for time in [outcome.canceled_at, outcome.settled_at, outcome.certified_at] {
+        cells.push(if time is some(at) { at.to_fixed(4) } else { "" })
+      }
+
+      for count in [outcome.sent, outcome.duplicated, outcome.lost, outcome.crashes] {
+        cells.push("{count}")
+      }
+
+      csv.add_exact_row(edit text, cells, ',', :lf)
+    }
+  }
+
+  text.trim_suffix("\n")
 }

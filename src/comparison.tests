@@ -50,3 +50,9 @@ test "the table shows medians and spreads, and owns up to unfinished trials" {
     "stuck      9       0  none          0/1          ?        ?     ?    ?",
   ]
 }
+
+test "CSV has a line for each trial" {
+  row = Row { label: "a,b", nodes: 9, margin: 1, trials: [win_at(2.5), unfinished] }
+  expect as_csv([row]).lines()[1..]
+    == [`"a,b",9,1,5,plus wins,0.0000,2.5000,3.5000,0,0,0,0`, `"a,b",9,1,6,none,,,,9,1,2,3`]
+}

@@ -36,7 +36,7 @@ fn compare(options: Options, files: [cli.FileOrDash], request: Compare) -> u8 {
     ),
   })
 
-  Console.print(comparison.as_table(rows))
+  Console.print(if request.csv { comparison.as_csv(rows) } else { comparison.as_table(rows) })
   if rows.all(row => row.trials.all(trial => trial.outcome.verdict is not none)) { 0 } else { 1 }
 }
 

@@ -88,3 +88,12 @@ test "compare reports unfinished trials and impossible margins" with scenarios {
     expect run_command("compare --trials 0").exit_code == 2
   })
 }
+
+test "run replays a file's trial from the seed in the CSV" with scenarios {
+  with_tool(() => {
+    listing = run_command("compare pair --trials 2 --csv").stdout
+    cells = listing.lines()[2].split(',').list()
+    replay = run_command("run pair --seed {cells[3]}").stdout
+    expect replay.contains("messages:  {cells[8]} sent, {cells[9]} duplicated, {cells[10]} lost")
+  })
+}

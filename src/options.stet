@@ -18,6 +18,7 @@ pub data Compare {
   // deal out votes of +1 and -1 with this total (by default 0, 1, 2 and 8, or a file's own votes)
   margin: List<Int>,
   trials: TrialCount = 25,  // how many runs of each
+  csv: Bool = false,        // print every trial as CSV, in place of the table
 }
 
 pub type TrialCount = Int where 1 <= it <= 4_294_967_295
