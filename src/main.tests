@@ -17,11 +17,19 @@ test "run prints a timeline and a certificate, and repeats them for the same see
     expect first.exit_code == 0
     lines = first.stdout.lines()
     expect lines[0] == "2 nodes, 1 link, total +5"
-    expect lines[3] == "     time  +  p  .  m  -   held  in transit  nodes"
-    expect lines[4] == "      0.0  1  0  0  0  1     +5           0  +-"
+    expect lines[3] == "     time  +  p  .  m  -        held  in transit  nodes"
+    expect lines[4] == "      0.0  1  0  0  0  1          +5           0  +-"
     expect lines[lines.size - 1].starts_with("certified: plus wins, at ")
     expect run_command("run -", input: pair) == first
     expect run_command("run pair --seed 2") != first
+  })
+}
+
+test "the timeline's columns stay in line for large votes" with scenarios {
+  with_tool(() => {
+    lines =
+      run_command("run -", input: "vote a {Int.min_value()}\nvote b -7\nlink a b").stdout.lines()
+    expect lines[4].size - "--".size == lines[3].size - "nodes".size
   })
 }
 

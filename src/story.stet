@@ -15,8 +15,9 @@ pub fn tell(edit trial: Trial, group: Group, limit: F64, is_traced: Bool, print:
   print("{size}, total {signed(group.total())}")
   print("+ and - hold weight, p and m only lean plus or minus, . is undecided")
   print("")
-  print(heading(group.members.size))
-  print(row(trial))
+  layout = Layout(group)
+  print(layout.heading())
+  print(layout.row(trial))
 
   var next_row_at = 1.0
   while trial.outcome.verdict is none and trial.simulation.time < limit {
@@ -26,7 +27,7 @@ pub fn tell(edit trial: Trial, group: Group, limit: F64, is_traced: Bool, print:
       }
     })
 
-    print(row(trial))
+    print(layout.row(trial))
     next_row_at *= 2.0
   }
 
@@ -38,27 +39,33 @@ pub fn signed(number: i128) -> Text {
   if number > 0 { "+{number}" } else { "{number}" }
 }
 
-fn heading(node_count: Int) -> Text {
-  counts = Stance.all.map(stance => stance.symbol.pad_start(count_width(node_count)))
-  strip = if node_count > strip_width { "first {strip_width} nodes" } else { "nodes" }
-  columns("time", counts, "held", "in transit", strip)
+// Rows are printed as they come, so the columns are as wide as any later row could need.
+type Layout { node_count: Int, weight_width: Int }
+
+fn Layout.new(group: Group) -> Layout {
+  largest = group.votes().map(vote => i128(vote).abs()).max() else panic("a group is never empty")
+  node_count = group.members.size
+  Layout { node_count, weight_width: max(signed(2 * largest * node_count).size, "in transit".size) }
 }
 
-fn row(trial: Trial) -> Text {
-  width = count_width(trial.stances.size)
-  columns(
+fn Layout.heading(self) -> Text {
+  strip = if @node_count > strip_width { "first {strip_width} nodes" } else { "nodes" }
+  @line("time", Stance.all.map(stance => "{stance.symbol}"), ["held", "in transit"], strip)
+}
+
+fn Layout.row(self, trial: Trial) -> Text {
+  @line(
     trial.simulation.time.to_fixed(1),
-    Stance.all.map(stance => "{trial.census.count(stance)}".pad_start(width)),
-    signed(trial.weight_held()),
-    signed(trial.weight_in_transit()),
+    Stance.all.map(stance => "{trial.census.count(stance)}"),
+    [signed(trial.weight_held()), signed(trial.weight_in_transit())],
     trial.stances.first_items(strip_width).map(stance => stance.symbol).join(""),
   )
 }
 
-fn count_width(node_count: Int) -> Int { "{node_count}".size + 1 }
-
-fn columns(time: Str, counts: [Text], held: Str, in_transit: Str, strip: Str) -> Text {
-  "{time.pad_start(9)} {counts.join(" ")} {held.pad_start(6)} {in_transit.pad_start(11)}  {strip}"
+fn Layout.line(self, time: Str, counts: [Text], weights: [Text], strip: Str) -> Text {
+  count_cells = counts.map(count => count.pad_start("{@node_count}".size))
+  weight_cells = weights.map(weight => weight.pad_start(@weight_width))
+  "{time.pad_start(9)}  {count_cells.join("  ")}  {weight_cells.join("  ")}  {strip}"
 }
 
 fn summary(trial: Trial) -> List<Text> {
