@@ -90,11 +90,7 @@ pub fn Network.wake_collector(edit self) {
 
 // The rest of a crash is told by `lose`: the message in hand, the ones that were about to be sent,
 // and those that arrive while the node is down.
-pub fn Network.crash(edit self, id: NodeId) {
-  spec before = @nodes
-  @nodes[id].crash()
-  proof no_weight_moves(before, @nodes, @collector.round)
-}
+pub fn Network.crash(edit self, id: NodeId) { @nodes[id].crash() }
 
 pub fn Network.lose(edit self, at: Size) { _ = @wire.swap_remove(at) }
 

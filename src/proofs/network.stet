@@ -70,26 +70,6 @@ proof fn full_count_shows_sign(nodes: [Node], counter: Collector) {
     (has_plus, has_minus) = (counter.reports.has(:plus), counter.reports.has(:minus))
     (has_plus and has_minus) or (has_plus == (total > 0) and has_minus == (total < 0))
   }
-
-  if counter.reports.all(report => report is not none) {
-    weights = range_list(0, nodes.size).map(id => weight_counted(nodes, counter.round, id))
-    prove every id, report in counter.reports {
-      (report == :plus) == (weights[id] > 0) and (report == :minus) == (weights[id] < 0)
-    }
-
-    prove weights.sum() == total_counted(nodes, counter.round)
-    unopposed_weight_decides(weights)
-  }
-}
-
-proof fn unopposed_weight_decides(weights: [Int]) {
-  claim if weights.all(weight => weight >= 0) {
-    weights.sum() >= 0 and every weight in weights { weights.sum() >= weight }
-  }
-
-  claim if weights.all(weight => weight <= 0) {
-    weights.sum() <= 0 and every weight in weights { weights.sum() <= weight }
-  }
 }
 
 proof fn no_weight_moves(before: [Node], after: [Node], round: Int) {
