@@ -19,3 +19,24 @@
    when the margin is one vote.
 6. Nodes only meet their contacts.
 7. The same input, options and seed give the same output.
+
+## Other rules that a user would notice
+- A vote is any 64-bit integer, and the total may be larger. A vote of 0 starts undecided.
+- A file's lines come in any order, and `#` begins a comment. A repeated link counts once. A second vote
+  for a name, a link to itself or to a name with no vote, and an empty or disconnected graph are refused.
+- When a sum is odd, the larger half goes to the node that had less, so single votes wander the graph.
+- Votes that cancel exactly leave both nodes undecided. Two nodes with no weight don't change each other.
+- A node declines an offer while it waits on its own, or if the offer is from before its latest count.
+  So long delays and lost polls slow the meetings too.
+- The collector reaches every node directly, over the same faulty network, and wakes as often as a node.
+- A crash strikes in a node's next step: before it saves, before it sends, or after. Messages that reach
+  a node while it's down count as lost. Delays and downtimes are exponential.
+- `--loss`, `--duplication` and `--crash-rate` have to be less than 1.
+- The timeline's stances count a meeting from when the partner saves it, even if the opener hasn't heard.
+- `--margin` deals votes of +1 and -1 at random for each trial, with one 0 if the numbers need it. It
+  replaces a file's votes, and can't be larger than the number of nodes.
+- With no `--graph`, `compare` uses every standard graph, unless it's given files and no `--nodes`.
+- A grid is as square as it can be, and doesn't wrap. A random graph is a random tree with about one more
+  link for each node. It's drawn once from `--seed`, and shared by the trials.
+- Percentiles go by nearest rank, and count unfinished trials as the slowest.
+- `run --seed` replays a trial in the CSV, given the same votes on the same graph and the same options.
