@@ -80,7 +80,7 @@ commands take these options. For a nearly perfect network, use
 | `--seed` | 1 | the same seed gives the same output |
 
 The exit code is 0 if every trial was certified, 1 if one ran out of time, and 2 for a mistake in the
-input. The work grows as nodes × time: a margin of one among 1,000 nodes takes seconds on a grid, and
+input. The work grows as nodes × time: a margin of one among 1,000 nodes takes seconds a trial on a grid, and
 much longer on a line.
 
 ## How sure is it?
