@@ -1,10 +1,25 @@
 // These tests run the real main on a simulated machine.
 import server/scenarios { CommandResult, run_command, write_file }
+import ./simulation { Conditions }
+import ./trial { Outcome }
 
 const pair = "vote ann 7\nvote bo -2\nlink ann bo\n"
 
+// Its votes take long enough to cancel that every kind of fault comes up.
+const chain = """
+  vote a 1000001
+  vote b 0
+  vote c 0
+  vote d 0
+  vote e -1000000
+  link a b
+  link b c
+  link c d
+  link d e
+  """
+
 fn with_tool(scene: fn()) {
-  scenarios.run(main, autostart: false, files: [("pair", pair)], scene)
+  scenarios.run(main, autostart: false, files: [("pair", pair), ("chain", chain)], scene)
 }
 
 fn refused(reason: Str) -> CommandResult {
@@ -103,5 +118,68 @@ test "run replays a file's trial from the seed in the CSV" with scenarios {
     cells = listing.lines()[2].split(',').list()
     replay = run_command("run pair --seed {cells[3]}").stdout
     expect replay.contains("messages:  {cells[8]} sent, {cells[9]} duplicated, {cells[10]} lost")
+  })
+}
+
+// As README.md gives them.
+const defaults = Conditions {
+  loss: 0.1,
+  duplication: 0.05,
+  delay: 0.05,
+  crash_rate: 0.01,
+  downtime: 2.0,
+}
+
+fn each_network_option() -> (Str, Conditions) {
+  each(
+    ("", defaults),
+    ("--loss 0.4", Conditions { ..defaults, loss: 0.4 }),
+    ("--duplication 0.4", Conditions { ..defaults, duplication: 0.4 }),
+    ("--delay 0.4", Conditions { ..defaults, delay: 0.4 }),
+    ("--crash-rate 0.4", Conditions { ..defaults, crash_rate: 0.4 }),
+    ("--downtime 0.4", Conditions { ..defaults, downtime: 0.4 }),
+  )
+}
+
+// Runs a trial without going through the command line.
+fn outcome_on_chain(conditions: Conditions, seed: Int) -> Outcome {
+  group = Group.parse(chain)
+  var trial = Trial(group, conditions, seed)
+  trial.run_until(100_000.0, (_, _) => {})
+  expect trial.outcome.crashes > 0  // Or else the downtime wouldn't matter.
+  trial.outcome
+}
+
+test "run gives each option and its default to the network" with scenarios {
+  (option, conditions) = each_network_option()
+  outcome = outcome_on_chain(conditions, 3)
+  with_tool(() => {
+    lines = run_command("run chain --seed 3 {option}").stdout.lines()
+    expect lines.last_items(5)[..2] == [
+      "messages:  {outcome.sent} sent, {outcome.duplicated} duplicated, {outcome.lost} lost",
+      "crashes:   {outcome.crashes}",
+    ]
+  })
+}
+
+test "compare gives each option and its default to the network" with scenarios {
+  (option, conditions) = each_network_option()
+  with_tool(() => {
+    listing = run_command("compare chain --trials 1 --csv {option}").stdout
+    cells = listing.lines()[1].split(',').list()
+    outcome = outcome_on_chain(conditions, cells[3].to_int() else panic("a seed is a number"))
+    expect cells[8..].join(" ")
+      == "{outcome.sent} {outcome.duplicated} {outcome.lost} {outcome.crashes}"
+  })
+}
+
+test "compare's trials each have their own seed, which --seed changes" with scenarios {
+  with_tool(() => {
+    seeds = [1, 2].flat_map(seed => {
+      listing = run_command("compare pair --trials 3 --csv --seed {seed}").stdout
+      listing.lines()[1..].map(line => "{line.split(',').list()[3]}")
+    })
+
+    expect Set.of(seeds).size == 6
   })
 }
