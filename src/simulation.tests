@@ -76,3 +76,91 @@ test "a seed repeats its run, even if that's paused on the way" {
   expect start + paused.history() == history
   expect other.history() != history
 }
+
+// A tie that's far too slow to settle during a test.
+fn standoff(size: Size) -> Group {
+  line_of(List.filled(size / 2, 1) + List.filled(size / 2, -1))
+}
+
+fn Simulation.timed_history(edit self, limit: F64) -> List<(F64, Event)> {
+  var history = List<(F64, Event)>()
+  while @step(limit) { history.extend(@events.map(event => (@time, event))) }
+  expect @time == limit
+  history
+}
+
+// Allows four standard errors, which are the square root of a count of independent events.
+fn is_near(count: Int, expected: F64) -> Bool {
+  (F64(count) - expected).abs() < 4.0 * expected.sqrt()
+}
+
+// Checks the mean, and how many waits are short and long.
+fn expect_exponential(waits: [F64], mean: F64) {
+  size = F64(waits.size)
+  expect waits.size > 1000
+  expect is_near(waits.size, waits.sum() / mean)
+  expect is_near(waits.count(wait => wait < 0.25 * mean), size * (1.0 - (-0.25).exp()))
+  expect is_near(waits.count(wait => wait > mean), size * (-1.0).exp())
+  expect is_near(waits.count(wait => wait > 3.0 * mean), size * (-3.0).exp())
+}
+
+// With the shortest delay the wire is nearly always empty, and with the longest it's crowded.
+test "a message's travel time is exponential, with the given mean" {
+  delay = each(1e-6, 0.002, 0.02)
+  group = standoff(200)
+  var simulation = Simulation(group, Conditions { delay }, 1)
+  var on_wire = List<(F64, Message)>(), waits = List<F64>()
+  for (time, event) in simulation.timed_history(20.0) {
+    match event {
+      :sent(sent) => on_wire.push((time, sent))
+      :delivered(arrival) => {
+        at = on_wire.find_where(((_, sent)) => sent == arrival) else panic("it was never sent")
+        waits.push(time - on_wire.remove(at).0)
+      }
+      else => {}
+    }
+  }
+
+  expect_exponential(waits, delay)
+}
+
+test "a node's downtime is exponential, with the given mean" {
+  downtime = each(0.25, 2.0)
+  group = standoff(40)
+  var simulation = Simulation(group, Conditions { crash_rate: 0.5, downtime }, 1)
+  var crashed_at = [0.0; 40], waits = List<F64>()
+  for (time, event) in simulation.timed_history(200.0) {
+    if event is :crashed(id, _) { crashed_at[id] = time }
+    if event is :restarted(id) { waits.push(time - crashed_at[id]) }
+  }
+
+  expect_exponential(waits, downtime)
+}
+
+// With almost no messages, a node's only steps are its wakes. So from one crash to the next, it
+// waits to fail, then for a unit to wake, and then to come back.
+test "each node crashes at the given rate, and as often at one point as at another" {
+  (size, crash_rate) = each((10, 0.5), (10, 0.1), (40, 0.1))
+  group = standoff(size)
+  var simulation = Simulation(group, Conditions { loss: 0.999, crash_rate, downtime: 1.0 }, 1)
+  history = simulation.timed_history(600.0).map(((_, event)) => event)
+  per_node = 600.0 / (1.0 / crash_rate + 1.0 + 1.0)
+  for id in 0..size {
+    expect is_near(history.count(event => event is :crashed(node, _) and node == id), per_node)
+  }
+
+  for point in CrashPoint.all {
+    crashes = history.count(event => event is :crashed(_, at) and at == point)
+    expect is_near(crashes, per_node * F64(size) / 3.0)
+  }
+}
+
+test "the collector wakes as often as a node" {
+  group = standoff(10)
+  var simulation = Simulation(group, Conditions { loss: 0.999 }, 1), wakes = 0
+  while simulation.step(1000.0) {
+    if simulation.events.any(event => event is :sent(:poll(_))) { wakes += 1 }
+  }
+
+  expect is_near(wakes, 1000.0)
+}
