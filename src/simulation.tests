@@ -1,5 +1,7 @@
 import ./census { Verdict }
+import ./message { Answer, Offer, Receipt }
 import ./samples { line_of, stormy }
+import ./vote { Vote }
 
 // No test's run should come near this time.
 const long_enough = 100_000.0
@@ -163,4 +165,107 @@ test "the collector wakes as often as a node" {
   }
 
   expect is_near(wakes, 1000.0)
+}
+
+// Node 0 has offered its 10 to node 1, which holds -4 and will crash as it handles the offer.
+fn about_to_crash(pair: Group, point: CrashPoint) -> Simulation {
+  var simulation = Simulation(pair, Conditions {}, 1)
+  simulation.network.wake(0, 1)
+  simulation.health[1] = :failing(point)
+  simulation
+}
+
+const the_offer = Offer { from: 0, to: 1, exchange: 1, round: 0, vote: Vote { weight: 10 } }
+const the_receipt = Receipt { exchange: 1, share: Vote { weight: 3, lean: :plus } }
+const the_answer = Message.answer(Answer { from: 1, to: 0, receipt: the_receipt })
+
+test "a crash before saving changes nothing, and loses the message in hand" {
+  pair = line_of([10, -4])
+  var simulation = about_to_crash(pair, :before_saving)
+  before = simulation.network.nodes
+  simulation.deliver_message()
+  expect simulation.network.nodes == before
+  expect simulation.network.wire.is_empty()
+  expect simulation.events == [:crashed(1, :before_saving), :lost(:offer(the_offer))]
+}
+
+test "a crash between saving and sending keeps the receipt, and sends nothing" {
+  pair = line_of([10, -4])
+  var simulation = about_to_crash(pair, :before_sending)
+  simulation.deliver_message()
+  expect simulation.network.nodes[1].receipts.get(0) == the_receipt
+  expect simulation.network.wire.is_empty()
+  expect simulation.events == [:delivered(:offer(the_offer)), :crashed(1, :before_sending)]
+}
+
+test "a crash after sending keeps the receipt, and leaves the answer on its way" {
+  pair = line_of([10, -4])
+  var simulation = about_to_crash(pair, :after_sending)
+  simulation.deliver_message()
+  expect simulation.network.nodes[1].receipts.get(0) == the_receipt
+  expect simulation.network.wire == [the_answer]
+  expect simulation.events
+    == [:delivered(:offer(the_offer)), :sent(the_answer), :crashed(1, :after_sending)]
+}
+
+test "a crash can strike at the same three points as a node wakes" {
+  (point, saved, sent) = each(
+    (CrashPoint.before_saving, 0, 0),
+    (CrashPoint.before_sending, 1, 0),
+    (CrashPoint.after_sending, 1, 1),
+  )
+  pair = line_of([10, -4])
+  var simulation = Simulation(pair, Conditions {}, 1)
+  simulation.health = [:failing(point), :failing(point)]
+  simulation.wake_node()
+  expect simulation.network.nodes.count(node => node.waiting_for is not none) == saved
+  expect simulation.network.wire.size == sent
+  expect simulation.events.last() is some(:crashed(_, at)) and at == point
+}
+
+test "a node that crashes forgets the poll that it had put off" {
+  point = each(CrashPoint.all)
+  pair = line_of([10, -4])
+  var simulation = about_to_crash(pair, point)
+  simulation.network.wake(1, 0)
+  simulation.network.lose(1)
+  simulation.network.wake_collector()
+  for at in reverse 1..=2 { simulation.network.deliver(at) }
+  expect simulation.network.nodes.all(node => node.deferred_poll is not none)
+
+  simulation.deliver_message()
+  expect simulation.network.nodes.map(node => node.deferred_poll is not none) == [true, false]
+}
+
+test "any message on the wire is as likely to arrive next as any other" {
+  group = standoff(4)
+  var firsts = [0; 4]
+  for seed in 0..1000 {
+    var simulation = Simulation(group, Conditions {}, seed)
+    simulation.network.wake_collector()
+    simulation.deliver_message()
+    if simulation.events[0] is :delivered(:poll(poll)) { firsts[poll.to] += 1 }
+  }
+
+  expect firsts.all(count => is_near(count, 250.0))
+}
+
+test "after each step, the wire holds just the messages that the events tell of" {
+  group = line_of([50, 1, 0, -1, -49])
+  var simulation = Simulation(group, stormy, each(0..5)), told = List<Message>()
+  while simulation.step(long_enough) {
+    for event in simulation.events {
+      match event {
+        :sent(sent) | :duplicated(sent) => told.push(sent)
+        :delivered(gone) | :lost(gone) => _ = told.remove(told.find(gone) else panic("never sent"))
+        :crashed(_, _) | :restarted(_) => {}
+      }
+    }
+
+    wire = simulation.network.wire
+    expect wire.size == told.size
+    expect told.all(
+      sent => wire.count(other => other == sent) == told.count(other => other == sent)
+    )
+  }
 }
