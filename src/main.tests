@@ -183,3 +183,19 @@ test "compare's trials each have their own seed, which --seed changes" with scen
     expect Set.of(seeds).size == 6
   })
 }
+
+const readme: [u8] = embed "../README.md"
+const two_labs: [u8] = embed "../examples/two-labs.txt"
+
+// This also notices a change that gives an old seed a different run.
+test "the README's examples show what the commands print" with scenarios {
+  command = each(
+    "run examples/two-labs.txt",
+    "compare --graph complete --graph ring --margin 0 --margin 1 --margin 8",
+  )
+  scenarios.run(main, autostart: false, files: [("examples/two-labs.txt", two_labs)], () => {
+    lines = run_command(command).stdout.lines().map(line => "    {line}")
+    shown = lines.map(line => line.trim_end()).join("\n")
+    expect readme.contains("    $ tmp/main {command}\n{shown}\n\n")
+  })
+}

@@ -1,4 +1,5 @@
 import ./samples { line_of, stormy }
+import ./vote { Side }
 
 test "a group that already agrees is settled at once, but still has to be counted" {
   group = line_of([1, 5, 2])
@@ -34,4 +35,44 @@ test "the running census is true, and once settled a group stays settled" (
   expect trial.outcome
       is Outcome { canceled_at: some(a), settled_at: some(b), certified_at: some(c), .. }
     and a <= b < c
+}
+
+// Works out an outcome from its definition, by looking at every node after every step. A milestone
+// is the moment from which something stays true, so it's cleared whenever that's false.
+fn plain_outcome(group: Group, seed: Int) -> Outcome {
+  sign = group.votes().sum().sign()
+  side: Side = if sign > 0 { :plus } else { :minus }
+  var simulation = Simulation(group, stormy, seed), outcome = Outcome {}
+  loop {
+    votes = List.filled_by(group.members.size, id => simulation.network.vote_due(id))
+    is_canceled = votes.all(vote => vote.weight >= 0) or votes.all(vote => vote.weight <= 0)
+    is_settled = votes.all(vote => {
+      vote.weight.sign() == sign or (vote.weight == 0 and vote.lean == side)
+    })
+
+    now = simulation.time
+    outcome.canceled_at = if is_canceled { outcome.canceled_at else now } else { none }
+    outcome.settled_at = if is_settled { outcome.settled_at else now } else { none }
+    if not simulation.step(F64.infinity()) {
+      return Outcome { ..outcome, verdict: simulation.network.collector.verdict, certified_at: now }
+    }
+
+    outcome.sent += simulation.events.count(event => event is :sent(_))
+    outcome.duplicated += simulation.events.count(event => event is :duplicated(_))
+    outcome.lost += simulation.events.count(event => event is :lost(_))
+    outcome.crashes += simulation.events.count(event => event is :crashed(_, _))
+  }
+}
+
+// Small votes often tie, or cancel in pairs.
+type SmallVote = Int where -3 <= it <= 3
+
+test "a trial's times and counts are those of their definitions" (
+  votes: [SmallVote; 5],
+  seed: Int,
+) {
+  group = line_of(votes.map(vote => Int(vote)))
+  var trial = Trial(group, stormy, seed)
+  trial.run_until(F64.infinity(), (_, _) => {})
+  expect trial.outcome == plain_outcome(group, seed)
 }
