@@ -1,7 +1,17 @@
 // A head count of the nodes by stance, and what it shows.
-import ./vote { Side, Stance }
+import ./vote { Side, Stance, Vote }
 
 pub type Verdict = win(Side) | tie
+
+// A vote backs a winner by its weight, or if it has none, by its leaning. In a tie it has no
+// weight.
+pub spec fn backs(vote: Vote, verdict: Verdict) -> Bool {
+  match verdict {
+    :win(:plus) => vote.weight > 0 or (vote.weight == 0 and vote.lean == :plus)
+    :win(:minus) => vote.weight < 0 or (vote.weight == 0 and vote.lean == :minus)
+    :tie => vote.weight == 0
+  }
+}
 
 pub type Census { counts: [Int; 5] }
 

@@ -44,5 +44,11 @@ fn verdict_of(reports: [Stance?]) -> Verdict? {
       and (verdict == :win(:minus)) == reports.has(:minus)
   }
 
+  // There's a verdict just when no weight is left, or all back one side.
+  claim (result is not none)
+    == (not (reports.has(:plus) or reports.has(:minus))
+      or not (reports.has(:undecided) or reports.has(:leans_minus) or reports.has(:minus))
+      or not (reports.has(:undecided) or reports.has(:leans_plus) or reports.has(:plus)))
+
   Census.of(reports.filter_map(report => report)).verdict()
 }

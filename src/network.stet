@@ -1,6 +1,6 @@
 // All the nodes and the messages between them, with a method for each thing that can happen.
 // The caller chooses what happens next, so the claims hold for any order of events and any faults.
-import ./census { Verdict }
+import ./census { Verdict, backs }
 import ./collector { Collector }
 import ./message { Answer, Message, NodeId, Offer, Poll, Report }
 import ./node { Node }
@@ -19,9 +19,18 @@ pub type Network {
   claim total_due(@nodes) == @original.sum()
   // A certified winner matches the sign of the original total, and only an exact tie is called one.
   claim if @collector.verdict is some(verdict) { verdict == true_verdict(@original.sum()) }
+  // A certificate is final, and every node backs it, even those that hold no weight.
+  claim every method {
+    (old @collector.verdict) is none or @collector.verdict == old @collector.verdict
+  }
+  claim if @collector.verdict is some(verdict) {
+    every voter in @nodes { backs(voter.vote, verdict) }
+  }
   // Each count is consistent: the votes that it's taken from add up to the original total.
   claim total_counted(@nodes, @collector.round) == @original.sum()
   claim is_count_sound(@nodes, @collector)
+  claim is_certificate_sound(@nodes, @collector)
+  claim every verdict: Verdict { does_agreement_last(@nodes, @collector.round, verdict) }
   claim are_addresses_sound(@nodes) and are_receipts_sound(@nodes)
   claim every sent in @wire { is_sound(@nodes, @collector.round, sent) }
 
@@ -29,19 +38,21 @@ spec fn true_verdict(total: Int) -> Verdict {
   if total > 0 { :win(:plus) } else if total < 0 { :win(:minus) } else { :tie }
 }
 
-// The weight that a node holds, or if its partner has saved a share for it, that share's.
-spec fn weight_due(nodes: [Node], id: Int) -> Int {
-  opener = nodes.get(id) else return 0
+// The vote that a node holds, or if its partner has saved a share for it, that share.
+spec fn due(nodes: [Node], id: Int) -> Vote {
+  opener = nodes.get(id) else return Vote { weight: 0 }
   if opener.waiting_for is some(partner)
       and partner < nodes.size
       and nodes[partner].receipts.get(opener.id) is some(receipt)
       and receipt.exchange == opener.exchange
       and receipt.share is some(share) {
-    return share.weight
+    return share
   }
 
-  opener.vote.weight
+  opener.vote
 }
+
+spec fn weight_due(nodes: [Node], id: Int) -> Int { due(nodes, id).weight }
 
 spec fn total_due(nodes: [Node]) -> Int {
   range_list(0, nodes.size).sum(id => weight_due(nodes, id))
@@ -66,7 +77,7 @@ pub fn Network.new(votes: [Int]) -> Network {
 
 // The vote that a node will hold once its unfinished exchange is over. No node can see this.
 pub fn Network.vote_due(self, id: NodeId) -> Vote {
-  claim result.weight == weight_due(@nodes, id)
+  claim result == due(@nodes, id)
 
   opener = @nodes[id]
   partner = opener.waiting_for else return opener.vote

@@ -62,6 +62,25 @@ spec fn is_count_sound(nodes: [Node], counter: Collector) -> Bool {
   }
 }
 
+// A certificate rests on a count that every node joined, with a vote that backs it.
+spec fn is_certificate_sound(nodes: [Node], counter: Collector) -> Bool {
+  verdict = counter.verdict else return true
+  every voter in nodes {
+    voter.round == counter.round and backs(voter.counted, verdict)
+  }
+}
+
+// The nodes in a round only meet each other. So if they all backed a verdict as they joined, they
+// still do, and so do the shares that have been saved for them.
+spec fn does_agreement_last(nodes: [Node], round: Int, verdict: Verdict) -> Bool {
+  (any voter in nodes { voter.round == round and not backs(voter.counted, verdict) })
+    or every id, voter in nodes {
+      if voter.round == round {
+        backs(voter.vote, verdict) and backs(due(nodes, id), verdict)
+      }
+    }
+}
+
 // Once every node has reported, the stances settle the total's sign, unless both sides have weight.
 proof fn full_count_shows_sign(nodes: [Node], counter: Collector) {
   require is_count_sound(nodes, counter)
