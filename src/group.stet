@@ -43,7 +43,11 @@ pub fn Group.with_votes(self, votes: [Int]) -> Group {
   Group { members: List.filled_by(votes.size, id => Member { ..@members[id], vote: votes[id] }) }
 }
 
-pub fn Group.total(self) -> i128 { @members.sum(member => i128(member.vote)) }
+pub fn Group.total(self) -> i128 {
+  claim result == @members.sum(member => member.vote)
+
+  @members.sum(member => i128(member.vote))
+}
 
 pub fn Group.link_count(self) -> Int { @members.sum(member => member.contacts.size) / 2 }
 

@@ -34,7 +34,7 @@ pub type Network {
   claim are_addresses_sound(@nodes) and are_receipts_sound(@nodes)
   claim every sent in @wire { is_sound(@nodes, @collector.round, sent) }
 
-spec fn true_verdict(total: Int) -> Verdict {
+pub spec fn true_verdict(total: Int) -> Verdict {
   if total > 0 { :win(:plus) } else if total < 0 { :win(:minus) } else { :tie }
 }
 

@@ -38,7 +38,7 @@ type Health = up | failing(CrashPoint) | down
 type Cause = node_wakes | collector_wakes | message_arrives | node_fails | node_restarts
 
 pub type Simulation {
-  group: read Group,
+  pub readonly group: read Group,
   conditions: Conditions,
   rng: random.Rng,
   pub readonly network: Network,
@@ -48,8 +48,13 @@ pub type Simulation {
   next_step_at: F64 = 0.0,
   pub readonly events: List<Event> = [],  // of the latest step
 }
+  // The total that the network keeps is that of the group's votes.
+  claim @network.original == @group.members.map(member => member.vote)
+  claim every method { @group == old @group }
 
 pub fn Simulation.new(group: Group, conditions: Conditions, seed: i128) -> Simulation {
+  claim result.group == group
+
   var simulation = Simulation {
     group,
     conditions,

@@ -2,6 +2,7 @@
 // nothing that it sees goes back to the nodes.
 import ./census { Census, Verdict }
 import ./group { Group }
+import ./network { true_verdict, votes_due_add_up }
 import ./simulation { Conditions, Event, Simulation }
 import ./vote { Stance }
 
@@ -23,8 +24,14 @@ pub type Trial {
   pub readonly census: Census,
   pub readonly outcome: Outcome = Outcome {},
 }
+  // It reports the collector's verdict, which is the true one for the group's votes.
+  claim @outcome.verdict == @simulation.network.collector.verdict
+  claim if @outcome.verdict is some(verdict) { verdict == true_verdict(@simulation.group.total()) }
+  claim every method { @simulation.group == old @simulation.group }
 
 pub fn Trial.new(group: Group, conditions: Conditions, seed: i128) -> Trial {
+  claim result.simulation.group == group
+
   simulation = Simulation(group, conditions, seed)
   stances = simulation.network.nodes.map(node => node.vote.stance())
   var trial = Trial { simulation, census: Census.of(stances), stances }
@@ -36,6 +43,7 @@ pub fn Trial.new(group: Group, conditions: Conditions, seed: i128) -> Trial {
 // time.
 pub fn Trial.run_until(edit self, limit: F64, watch: fn(F64, Event)) {
   while @simulation.step(limit) {
+    @outcome.verdict = @simulation.network.collector.verdict
     for at in 0..@simulation.events.size {
       event = @simulation.events[at]
       @note(event)
@@ -65,10 +73,7 @@ fn Trial.note_milestones(edit self) {
   now = @simulation.time
   if @outcome.canceled_at is none and not @census.is_contested() { @outcome.canceled_at = now }
   if @outcome.settled_at is none and @census.verdict() is not none { @outcome.settled_at = now }
-  if @simulation.network.collector.verdict is some(verdict) {
-    @outcome.verdict = verdict
-    @outcome.certified_at = now
-  }
+  if @outcome.verdict is not none { @outcome.certified_at = now }
 }
 
 pub fn Trial.weight_held(self) -> i128 {
@@ -77,6 +82,9 @@ pub fn Trial.weight_held(self) -> i128 {
 
 // The weight that partners have given up, and that openers have yet to hear of.
 pub fn Trial.weight_in_transit(self) -> i128 {
+  claim @weight_held() + result == @simulation.group.total()
+
   network = @simulation.network
+  proof votes_due_add_up(network)
   network.nodes.sum(node => i128(network.vote_due(node.id).weight) - node.vote.weight)
 }
