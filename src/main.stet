@@ -16,6 +16,15 @@ fn read_group(file: cli.FileOrDash) -> Group {
 }
 
 fn run(options: Options, file: cli.FileOrDash, is_traced: Bool) -> u8 {
+  // Its last line announces the sign of the file's total. Only if it exits with 1 is there none.
+  claim if succeeds {
+    any read_group(source) returned votes {
+      source == file
+        and last Console.print(line) returned _
+        and story.is_true_certificate(line, votes.total(), result != 1)
+    }
+  }
+
   group = read_group(file)
   var trial = Trial(group, options.conditions(), options.seed)
   story.tell(edit trial, group, options.time_limit(), is_traced, line => Console.print(line))

@@ -8,6 +8,20 @@ import ./vote { Stance }
 // How many nodes a row of the timeline draws.
 const strip_width = 64
 
+// The only result that may be announced for a total.
+pub spec fn true_announcement(total: Int) -> [u8] {
+  if total > 0 { "plus wins" } else if total < 0 { "minus wins" } else { "an exact tie" }
+}
+
+// Whether a line announces the true result, or with no certificate, says that there is none.
+pub spec fn is_true_certificate(line: [u8], total: Int, is_certified: Bool) -> Bool {
+  if is_certified {
+    ("certified: ".bytes + true_announcement(total)).is_prefix_of(line)
+  } else {
+    "certified: nothing".bytes.is_prefix_of(line)
+  }
+}
+
 // Runs the trial to its end. The time doubles from row to row, since the last votes are the
 // slowest.
 pub fn tell(edit trial: Trial, group: Group, limit: F64, is_traced: Bool, print: fn(Str)) {
@@ -33,6 +47,7 @@ pub fn tell(edit trial: Trial, group: Group, limit: F64, is_traced: Bool, print:
 
   print("")
   for line in summary(trial) { print(line) }
+  print(certificate(trial))
 }
 
 pub fn signed(number: i128) -> Text {
@@ -70,20 +85,24 @@ fn Layout.line(self, time: Str, counts: [Text], weights: [Text], strip: Str) -> 
 
 fn summary(trial: Trial) -> List<Text> {
   outcome = trial.outcome
-  now = trial.simulation.time.to_fixed(1)
-  certificate = match outcome.verdict {
-    some(verdict) =>
-      "{announcement(verdict)}, at {now}, by count {trial.simulation.network.collector.round}"
-    none => "nothing by {now}"
-  }
-
   [
     "messages:  {outcome.sent} sent, {outcome.duplicated} duplicated, {outcome.lost} lost",
     "crashes:   {outcome.crashes}",
     "canceled:  {milestone(outcome.canceled_at)}",
     "settled:   {milestone(outcome.settled_at)}",
-    "certified: {certificate}",
   ]
+}
+
+fn certificate(trial: Trial) -> Text {
+  claim is_true_certificate(
+    result,
+    trial.simulation.group.total(),
+    trial.outcome.verdict is not none,
+  )
+
+  now = trial.simulation.time.to_fixed(1)
+  verdict = trial.outcome.verdict else return "certified: nothing by {now}"
+  "certified: {announcement(verdict)}, at {now}, by count {trial.simulation.network.collector.round}"
 }
 
 fn milestone(time: F64?) -> Text {
