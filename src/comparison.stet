@@ -3,18 +3,42 @@ import csv
 import random
 import unicode
 import ./census { Verdict }
-import ./experiment { Experiment, Measurement, percentile }
+import ./experiment { Experiment, Measurement, are_verdicts_true, percentile }
 import ./group { Group }
 import ./options { Compare }
 import ./shape { NodeCount, Shape }
-import ./story { announcement, signed }
+import ./simulation { Conditions }
+import ./story { announcement, signed, true_announcement }
 
 const default_sizes: List<NodeCount> = [36]
 const default_margins: List<Int> = [0, 1, 2, 8]
 const bar_width = 24
 
 // The trials of one experiment.
-pub data Row { label: Text, nodes: Int, margin: i128, trials: List<Measurement> }
+pub type Row { label: Text, nodes: Int, margin: i128, pub readonly trials: List<Measurement> }
+  claim are_verdicts_true(@trials, @margin)
+
+pub fn Row.measure(
+  experiment: Experiment,
+  conditions: Conditions,
+  limit: F64,
+  trials: Size,
+  seed: Int,
+) -> Row {
+  claim result.margin == experiment.total()
+
+  Row {
+    label: experiment.label,
+    nodes: experiment.group.members.size,
+    margin: experiment.total(),
+    trials: experiment.measure(conditions, limit, trials, seed),
+  }
+}
+
+// What a verdict's cell has to say about trials whose votes add up to `margin`.
+spec fn true_cell(margin: Int, is_certified: Bool) -> [u8] {
+  if is_certified { true_announcement(margin) } else { "none" }
+}
 
 // Returns the experiments on the user's own groups, and then those on standard graphs.
 pub fn plan(request: Compare, supplied: [(Text, Group)], seed: Int) -> List<Experiment> {
@@ -46,6 +70,16 @@ pub fn plan(request: Compare, supplied: [(Text, Group)], seed: Int) -> List<Expe
 }
 
 pub fn as_table(rows: [Row]) -> Text {
+  // Each row shows its margin, and the true result for it if any trial was certified.
+  claim before unicode.format_table(cells, _) {
+    cells.size == rows.size + 1 and every at, row in rows {
+      cells[at + 1].get(2) == signed(row.margin)
+        and cells[at + 1].get(3) is some(cell)
+        and cell.bytes
+          == true_cell(row.margin, row.trials.any(trial => trial.outcome.verdict is not none))
+    }
+  }
+
   slowest = rows.filter_map(row => row.settled_by(50)).max_by(time => time) else 0.0
   var cells: List<List<Text>> = [
     ["graph", "nodes", "margin", "verdict", "trials", "certified", "settled", "10%", "90%"],
@@ -105,6 +139,14 @@ fn bar(median: F64?, slowest: F64) -> Text {
 
 // Has a line for each trial. A time that wasn't reached is left empty.
 pub fn as_csv(rows: [Row]) -> Text {
+  // No line has a verdict that's false for the margin beside it.
+  claim before csv.add_exact_row(_, cells, _, _) {
+    cells.size > 4 and any row in rows {
+      cells[2] == "{row.margin}"
+        and (cells[4] == "none" or cells[4].bytes == true_announcement(row.margin))
+    }
+  }
+
   var text =
     "graph,nodes,margin,seed,verdict,canceled,settled,certified,sent,duplicated,lost,crashes\n"
   for row in rows {

@@ -2,6 +2,7 @@
 import parallel
 import random
 import ./group { Group, InvalidGroup }
+import ./network { true_verdict }
 import ./shape { votes_with_margin }
 import ./simulation { Conditions }
 import ./trial { Outcome, Trial }
@@ -11,7 +12,17 @@ pub type Experiment { pub readonly label: Text, pub readonly group: Group, margi
 
 pub data Measurement { seed: Int, outcome: Outcome }
 
+pub spec fn are_verdicts_true(trials: [Measurement], total: Int) -> Bool {
+  every each in trials {
+    if each.outcome.verdict is some(verdict) { verdict == true_verdict(total) }
+  }
+}
+
 pub fn Experiment.new(label: Str, take group: Group, margin: Int?) -> Experiment {
+  claim if succeeds {
+    result.group == group and result.total() == (margin else group.total())
+  }
+
   size = group.members.size
   if margin is some(wanted) and not (-size <= wanted <= size) {
     fail InvalidGroup {
@@ -34,21 +45,31 @@ pub fn Experiment.measure(
   trials: Size,
   seed: Int,
 ) -> List<Measurement> {
+  claim result.size == trials and are_verdicts_true(result, @total())
+
   var rng = random.new(seed)
   seeds = List.filled_by(trials, _ => rng.below(1 << 48))  // A spreadsheet keeps 15 digits.
-  parallel.map(seeds, trial_seed => {
-    group = @deal(trial_seed)
-    var trial = Trial(group, conditions, trial_seed)
-    trial.run_until(limit, (_, _) => {})
-    Measurement { seed: trial_seed, outcome: trial.outcome }
-  })
+  parallel.map(seeds, trial_seed => @run_trial(conditions, limit, trial_seed))
+}
+
+fn Experiment.run_trial(self, conditions: Conditions, limit: F64, seed: Int) -> Measurement {
+  claim if result.outcome.verdict is some(verdict) { verdict == true_verdict(@total()) }
+
+  group = @deal(seed)
+  var trial = Trial(group, conditions, seed)
+  trial.run_until(limit, (_, _) => {})
+  Measurement { seed, outcome: trial.outcome }
 }
 
 fn Experiment.deal(self, seed: Int) -> Group {
+  claim result.total() == @total()
+
   margin = @margin else return @group
   var votes = votes_with_margin(@group.members.size, margin)
   var rng = random.stream(seed, 1)  // The simulation has stream 0.
+  spec in_order = votes
   rng.shuffle(edit votes)
+  proof permutation_sum(votes, in_order, vote => vote)
   @group.with_votes(votes)
 }
 

@@ -39,6 +39,8 @@ pub fn Group.votes(self) -> List<Int> { @members.map(member => member.vote) }
 
 pub fn Group.with_votes(self, votes: [Int]) -> Group {
   require votes.size == @members.size
+  claim result.members.map(member => member.vote) == votes
+  claim result.total() == votes.sum()
 
   Group { members: List.filled_by(votes.size, id => Member { ..@members[id], vote: votes[id] }) }
 }

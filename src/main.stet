@@ -33,16 +33,14 @@ fn run(options: Options, file: cli.FileOrDash, is_traced: Bool) -> u8 {
 
 fn compare(options: Options, files: [cli.FileOrDash], request: Compare) -> u8 {
   supplied = files.map(file => ("{file.text()}", read_group(file)))
-  rows = comparison.plan(request, supplied, options.seed).map(experiment => Row {
-    label: experiment.label,
-    nodes: experiment.group.members.size,
-    margin: experiment.total(),
-    trials: experiment.measure(
+  rows = comparison.plan(request, supplied, options.seed).map(experiment => {
+    Row.measure(
+      experiment,
       options.conditions(),
       options.time_limit(),
       request.trials,
       options.seed,
-    ),
+    )
   })
 
   Console.print(if request.csv { comparison.as_csv(rows) } else { comparison.as_table(rows) })
