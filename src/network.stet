@@ -54,6 +54,10 @@ spec fn due(nodes: [Node], id: Int) -> Vote {
 
 spec fn weight_due(nodes: [Node], id: Int) -> Int { due(nodes, id).weight }
 
+spec fn are_votes_same(after: [Node], before: [Node]) -> Bool {
+  every id in 0..before.size { due(after, id) == due(before, id) }
+}
+
 spec fn total_due(nodes: [Node]) -> Int {
   range_list(0, nodes.size).sum(id => weight_due(nodes, id))
 }
@@ -87,6 +91,7 @@ pub fn Network.vote_due(self, id: NodeId) -> Vote {
 
 pub fn Network.wake(edit self, id: NodeId, contact: NodeId) {
   require id < @nodes.size, contact < @nodes.size
+  claim are_votes_same(@nodes, old @nodes)
 
   spec before = @nodes
   @wire.push(:offer(@nodes[id].wake(contact)))
@@ -101,13 +106,25 @@ pub fn Network.wake_collector(edit self) {
 
 // The rest of a crash is told by `lose`: the message in hand, the ones that were about to be sent,
 // and those that arrive while the node is down.
-pub fn Network.crash(edit self, id: NodeId) { @nodes[id].crash() }
+pub fn Network.crash(edit self, id: NodeId) {
+  claim are_votes_same(@nodes, old @nodes)
+
+  @nodes[id].crash()
+}
 
 pub fn Network.lose(edit self, at: Size) { _ = @wire.swap_remove(at) }
 
 pub fn Network.duplicate(edit self, at: Size) { @wire.push(@wire[at]) }
 
 pub fn Network.deliver(edit self, at: Size) {
+  // Only an offer changes any votes: those of its two nodes, which end up at most one apart.
+  claim every id in 0..@nodes.size {
+    due(@nodes, id) == due(old @nodes, id)
+      or ((old @wire)[at] is :offer(offer)
+        and (id == offer.from or id == offer.to)
+        and -1 <= weight_due(@nodes, offer.from) - weight_due(@nodes, offer.to) <= 1)
+  }
+
   match @wire.swap_remove(at) {
     :offer(offer) => @deliver_offer(offer)
     :answer(answer) => @deliver_answer(answer)

@@ -51,6 +51,17 @@ pub type Simulation {
   // The total that the network keeps is that of the group's votes.
   claim @network.original == @group.members.map(member => member.vote)
   claim every method { @group == old @group }
+  // Nodes only meet their contacts.
+  claim every sent in @network.wire {
+    if sent is :offer(offer) { is_contact(@group, offer.from, offer.to) }
+  }
+  claim every opener in @network.nodes {
+    if opener.waiting_for is some(partner) { is_contact(@group, opener.id, partner) }
+  }
+
+spec fn is_contact(group: Group, id: NodeId, other: NodeId) -> Bool {
+  id < group.members.size and group.members[id].contacts.has(other)
+}
 
 pub fn Simulation.new(group: Group, conditions: Conditions, seed: i128) -> Simulation {
   claim result.group == group
