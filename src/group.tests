@@ -33,3 +33,39 @@ test "each mistake is explained" {
   expect refusal(each("vote a 1.5", "vote a 9223372036854775808"))
     == "line 1: a vote has to be a whole number that fits in 64 bits"
 }
+
+test "two groups that are each linked up, but not to each other, are refused" {
+  expect refusal("vote a 1\nvote b 1\nvote c -1\nvote d -2\nlink a b\nlink c d")
+    == "no chain of links joins a to c"
+}
+
+type Position = Int where 0 <= it <= 3
+
+test "a file is accepted just if it's connected, with the votes and links that it lists" (
+  votes: [Int; 4],
+  pairs: List<(Position, Position)>,
+) {
+  links = pairs.filter(((a, b)) => a != b)
+  var text = "", is_reached = [true, false, false, false]
+  for (a, b) in links { text.add("link n{a} n{b}\n") }
+  for id, vote in votes { text.add("vote n{id} {vote}\n") }
+  for _ in 0..3 {
+    for (a, b) in links {
+      is_reached[a] = is_reached[a] or is_reached[b]
+      is_reached[b] = is_reached[a]
+    }
+  }
+
+  if is_reached.has(false) {
+    expect refusal(text).starts_with("no chain of links joins")
+    return
+  }
+
+  for id, member in Group.parse(text).members {
+    contacts = [0, 1, 2, 3].filter(other => links.has((id, other)) or links.has((other, id)))
+    expect (member.name, member.vote) == ("n{id}", votes[id])
+    expect member.contacts.map(other => Int(other)) == contacts
+  }
+
+  expect Group.parse(text).votes() == votes
+}

@@ -25,3 +25,13 @@ test "one node abstains when the margin needs it" {
   expect votes_with_margin(4, -1) == [-1, 1, -1, 0]
   expect votes_with_margin(1, 0) == [0]
 }
+
+test "a grid is as square as it can be" {
+  (size, width) = each((9, 3), (10, 4), (16, 4), (17, 5), (36, 6))
+  expect contacts(:grid, size)[0] == [1, width]
+}
+
+test "a random graph has about two links for each node" {
+  links = contacts(:random, 200, seed: each(0..5)).sum(others => others.size) / 2
+  expect 380 < links <= 398
+}
