@@ -9,6 +9,8 @@ fn planned(request: Compare, supplied: [(Text, Group)] = []) -> List<Text> {
 
 test "with no options, every shape is tried with the margins that fit it" {
   expect planned(no_options).size == 24
+  expect planned(no_options)[..4]
+    == ["complete 36 0", "complete 36 1", "complete 36 2", "complete 36 8"]
   expect planned(Compare { ..no_options, graph: [:star], nodes: [1, 3] })
     == ["star 1 0", "star 1 1", "star 3 0", "star 3 1", "star 3 2"]
 }
@@ -51,8 +53,16 @@ test "the table shows medians and spreads, and owns up to unfinished trials" {
   ]
 }
 
+test "the table's columns are the 50th, 10th and 90th percentiles" {
+  trials = List.filled_by(100, at => win_at(F64(100 - at)))
+  table_row = as_table([Row { label: "all", nodes: 9, margin: 1, trials }]).lines()[1]
+  expect table_row.words().list()[6..10] == ["51.0", "50.0", "10.0", "90.0"]
+}
+
 test "CSV has a line for each trial" {
   row = Row { label: "a,b", nodes: 9, margin: 1, trials: [win_at(2.5), unfinished] }
+  expect as_csv([row]).lines()[0]
+    == "graph,nodes,margin,seed,verdict,canceled,settled,certified,sent,duplicated,lost,crashes"
   expect as_csv([row]).lines()[1..]
     == [`"a,b",9,1,5,plus wins,0.0000,2.5000,3.5000,0,0,0,0`, `"a,b",9,1,6,none,,,,9,1,2,3`]
 }

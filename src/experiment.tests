@@ -42,3 +42,9 @@ test "a percentile counts unfinished trials as the slowest" {
   expect percentile(times, 50) == 3.0
   expect percentile(times, 90) is none
 }
+
+test "a percentile goes by nearest rank" {
+  times: List<F64?> = [7.0, 2.0, 9.0, 4.0, 1.0, 10.0, 3.0, 6.0, 8.0, 5.0]
+  expect [1, 10, 11, 50, 51, 90, 100].map(percent => percentile(times, percent))
+    == [1.0, 1.0, 2.0, 5.0, 6.0, 9.0, 10.0]
+}

@@ -121,6 +121,37 @@ test "run replays a file's trial from the seed in the CSV" with scenarios {
   })
 }
 
+test "compare stops each trial at --max-time, and exits with 1 if even one is cut off"
+    with scenarios {
+  with_tool(() => {
+    command = "compare --graph ring --nodes 2 --nodes 6 --margin 2 --trials 9 --csv"
+    unlimited = run_command(command).stdout.lines()[1..].map(line => "{line}")
+    times = unlimited.filter_map(line => line.split(',').list()[7].to_float())
+    [.., second_slowest, slowest] = times.sorted_by(time => time) else panic("there are 18 trials")
+
+    cut_off = run_command("{command} --max-time {(second_slowest + slowest) / 2.0}")
+    expect cut_off.exit_code == 1
+    for at, line in cut_off.stdout.lines()[1..] {
+      expect if times[at] == slowest { line.contains(",none,") } else { line == unlimited[at] }
+    }
+
+    expect run_command("{command} --max-time {slowest + 0.001}").exit_code == 0
+  })
+}
+
+test "a random graph is drawn from --seed" with scenarios {
+  seed = each(1, 2)
+  request = Compare { graph: [:random], nodes: [12], margin: [2], trials: 1 }
+  experiment = comparison.plan(request, [], seed)[0]
+  expect experiment.group != comparison.plan(request, [], seed + 1)[0].group
+  with_tool(() => {
+    listing =
+      run_command("compare --graph random --nodes 12 --margin 2 --trials 1 --csv --seed {seed}")
+    expect listing.stdout
+      == comparison.as_csv([Row.measure(experiment, defaults, 1e9, 1, seed)]) + "\n"
+  })
+}
+
 // As README.md gives them.
 const defaults = Conditions {
   loss: 0.1,
