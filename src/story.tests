@@ -75,3 +75,22 @@ test "a large group's rows count every node, and draw the first 64" {
     "      0.0   63    0    1    0   36         +27           0  {"+".repeat(63)}.",
   ]
 }
+
+test "a trace tells every event in order, at its time" {
+  group = line_of([9, -1, -7])
+  var trial = Trial(group, stormy, 1), traced = List<Text>()
+  tell(edit trial, group, F64.infinity(), true, line => {
+    if line.contains(" -> ") or line.contains("crashed") or line.contains("restarted") {
+      traced.push(line.trim_start())
+    }
+  })
+
+  var replay = Simulation(group, stormy, 1), expected = List<Text>()
+  while replay.step(F64.infinity()) {
+    for event in replay.events {
+      expected.push("{replay.time.to_fixed(3)}  {narration.describe(event, group)}")
+    }
+  }
+
+  expect traced == expected
+}
