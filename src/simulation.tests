@@ -269,3 +269,38 @@ test "after each step, the wire holds just the messages that the events tell of"
     )
   }
 }
+
+type Kind = offer | answer | poll | report
+
+fn kind_of(sent: Message) -> Kind {
+  match sent {
+    :offer(_) => :offer
+    :answer(_) => :answer
+    :poll(_) => :poll
+    :report(_) => :report
+  }
+}
+
+test "the collector's messages are lost and repeated as often as the nodes'" {
+  kind = each(Kind.all)
+  group = standoff(100)
+  var simulation = Simulation(group, Conditions { loss: 0.25, duplication: 0.1 }, 1)
+  history = simulation.history(100.0)
+  sent = history.count(event => event is :sent(each) and kind_of(each) == kind)
+  repeated = history.count(event => event is :duplicated(each) and kind_of(each) == kind)
+  lost = history.count(event => event is :lost(each) and kind_of(each) == kind)
+  expect sent > 1000
+  expect is_near(repeated, 0.1 * F64(sent)) and is_near(lost, 0.25 * F64(sent + repeated))
+}
+
+test "a node picks each of its contacts equally often" {
+  star = Group(List.filled(21, ("", 0)), List.filled_by(20, at => (Size(0), Size(at + 1))))
+  var picks = [0; 21]
+  for seed in 0..2000 {
+    var simulation = Simulation(star, Conditions {}, seed)
+    while simulation.network.nodes[0].waiting_for is none { simulation.wake_node() }
+    if simulation.network.nodes[0].waiting_for is some(partner) { picks[partner] += 1 }
+  }
+
+  expect picks[1..].all(count => is_near(count, 100.0))
+}
