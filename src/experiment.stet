@@ -67,9 +67,7 @@ fn Experiment.deal(self, seed: Int) -> Group {
   margin = @margin else return @group
   var votes = votes_with_margin(@group.members.size, margin)
   var rng = random.stream(seed, 1)  // The simulation has stream 0.
-  spec in_order = votes
   rng.shuffle(edit votes)
-  proof permutation_sum(votes, in_order, vote => vote)
   @group.with_votes(votes)
 }
 

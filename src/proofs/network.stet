@@ -94,9 +94,6 @@ proof fn full_count_shows_sign(nodes: [Node], counter: Collector) {
 // Restates the total for code that loops over the nodes.
 pub proof fn votes_due_add_up(network: Network) {
   claim network.nodes.sum(voter => weight_due(network.nodes, voter.id)) == network.original.sum()
-
-  prove network.nodes.map(voter => weight_due(network.nodes, voter.id))
-    == range_list(0, network.nodes.size).map(id => weight_due(network.nodes, id))
 }
 
 proof fn no_weight_moves(before: [Node], after: [Node], round: Int) {
