@@ -19,6 +19,8 @@
    when the margin is one vote.
 6. Nodes only meet their contacts.
 7. The same input, options and seed give the same output.
+8. A certificate is final, and every node backs it: by its weight or its leaning, or in a tie, by holding
+   no weight.
 
 ## Other rules that a user would notice
 - A vote is any 64-bit integer, and the total may be larger. A vote of 0 starts undecided.
@@ -31,6 +33,9 @@
 - The collector reaches every node directly, over the same faulty network, and wakes as often as a node.
 - A crash strikes in a node's next step: before it saves, before it sends, or after. Messages that reach
   a node while it's down count as lost. Delays and downtimes are exponential.
+- Messages that a crash keeps a node from sending count as neither sent nor lost.
+- `--crash-rate` applies to a node while it's up and has no crash pending. So a run has fewer crashes than
+  rate × nodes × time, and far fewer if the rate is high or the downtime long.
 - `--loss`, `--duplication` and `--crash-rate` have to be less than 1.
 - The timeline's stances count a meeting from when the partner saves it, even if the opener hasn't heard.
 - `--margin` deals votes of +1 and -1 at random for each trial, with one 0 if the numbers need it. It

@@ -85,18 +85,36 @@ much longer on a line.
 
 ## How sure is it?
 
-**Proved,** for any number of nodes and any order of meetings, losses, repeats and crashes
-([src/network.stet](src/network.stet), [src/vote.stet](src/vote.stet)):
-- The sum of all votes, including those in unfinished exchanges, never changes.
-- A certified winner matches the sign of the original total. An exact tie is never certified as a win,
-  nor a win as a tie.
-- Averaging leaves two whole numbers that add up as before and differ by at most one.
+**Proved,** of the code that the commands run, for any number of nodes and any order of meetings, losses,
+repeats and crashes:
 
-The proofs are of the same code that the commands run. They take it that a node saves each step all at
-once before it sends anything, and that no message is forged or corrupted.
+| What's proved | Where |
+|-|-|
+| The sum of all votes, including those in unfinished exchanges, is that of the group's own votes all through a trial. The weight held and the weight in transit add up to it. | [network](src/network.stet), [simulation](src/simulation.stet), [trial](src/trial.stet) |
+| A certified winner matches the sign of that total. An exact tie is never certified as a win, nor a win as a tie. A certificate is never taken back. | [network](src/network.stet) |
+| Once a winner is certified, every node holds weight for it or leans toward it. Once a tie is, no node holds any weight. | [network](src/network.stet) |
+| A meeting leaves two whole numbers that add up as before and differ by at most one. Counting a share from when it's saved, nothing else changes a vote, not even a crash. | [vote](src/vote.stet), [network](src/network.stet) |
+| Nodes only make offers to their contacts. | [simulation](src/simulation.stet) |
+| A trial reports just the verdict that its collector certified. | [trial](src/trial.stet) |
+| The last line of a finished `run` announces the true result for the votes that it read, or else it says that nothing was certified and exits with 1. | [main](src/main.stet), [story](src/story.stet) |
+| The votes that `compare` deals add up to the margin. Each verdict that it puts in its table or CSV is the true result for the margin beside it, or `none`. | [experiment](src/experiment.stet), [comparison](src/comparison.stet) |
 
-**Only tested:** that a result is reached at all, that nodes only meet their contacts, that a seed repeats
-its run, reading the file, printing the results, and the measured times. One test checks the mean settling
-time on a complete graph against its exact formula.
+**Where the proofs stop.**
+- They take it that a node saves each step all at once before it sends anything, and that no message is
+  forged or corrupted.
+- They begin with the votes and contacts that were read. Reading them from a file, building the standard
+  graphs and choosing which graphs and margins to compare are only tested.
+- For `compare` they end at the cells. Writing the table's margin with its sign, laying the cells out and
+  printing them are only tested. So is the rest of what `run` prints.
+- They don't say that a result is ever reached, or that the program never runs out of memory or panics.
+  Indexes and sums that aren't proved safe are checked as it runs, and so are the options' ranges.
+
+**Only tested:**
+- A result is reached on every standard graph, through every kind of fault, even with a margin of one.
+- Each option and its default reach the network. Losses, repeats, delays, crashes and downtimes are
+  measured against their rates, each kind of crash does what its name says, and any message may arrive next.
+- A trial's times and counts, and the timeline's rows, agree with a plain version that looks at every
+  node. The mean settling time on a complete graph agrees with its exact formula.
+- A seed repeats its run, and the two examples of output above are what the commands print.
 
 To read the rules, start with [src/node.stet](src/node.stet) and [src/collector.stet](src/collector.stet).
