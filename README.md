@@ -96,7 +96,7 @@ repeats and crashes:
 | A meeting leaves two whole numbers that add up as before and differ by at most one. Counting a share from when it's saved, nothing else changes a vote, not even a crash. | [vote](src/vote.stet), [network](src/network.stet) |
 | Nodes only make offers to their contacts. | [simulation](src/simulation.stet) |
 | A trial reports just the verdict that its collector certified. | [trial](src/trial.stet) |
-| The last line of a finished `run` announces the true result for the votes that it read, or else it says that nothing was certified and exits with 1. | [main](src/main.stet), [story](src/story.stet) |
+| The last line of a finished `run` announces the true result for the votes that it read, or else says that nothing was certified. | [main](src/main.stet), [story](src/story.stet) |
 | The votes that `compare` deals add up to the margin. Each verdict that it puts in its table or CSV is the true result for the margin beside it, or `none`. | [experiment](src/experiment.stet), [comparison](src/comparison.stet) |
 
 **Where the proofs stop.**
@@ -105,7 +105,7 @@ repeats and crashes:
 - They begin with the votes and contacts that were read. Reading them from a file, building the standard
   graphs and choosing which graphs and margins to compare are only tested.
 - For `compare` they end at the cells. Writing the table's margin with its sign, laying the cells out and
-  printing them are only tested. So is the rest of what `run` prints.
+  printing them are only tested. So are the exit codes, and the rest of what `run` prints.
 - They don't say that a result is ever reached, or that the program never runs out of memory or panics.
   Indexes and sums that aren't proved safe are checked as it runs, and so are the options' ranges.
 

@@ -99,6 +99,8 @@ pub fn Network.wake(edit self, id: NodeId, contact: NodeId) {
 }
 
 pub fn Network.wake_collector(edit self) {
+  claim are_votes_same(@nodes, old @nodes)
+
   proof full_count_shows_sign(@nodes, @collector)
   polls = @collector.wake()
   @wire.append(polls.map(poll => Message.poll(poll)))
@@ -112,9 +114,17 @@ pub fn Network.crash(edit self, id: NodeId) {
   @nodes[id].crash()
 }
 
-pub fn Network.lose(edit self, at: Size) { _ = @wire.swap_remove(at) }
+pub fn Network.lose(edit self, at: Size) {
+  claim are_votes_same(@nodes, old @nodes)
 
-pub fn Network.duplicate(edit self, at: Size) { @wire.push(@wire[at]) }
+  _ = @wire.swap_remove(at)
+}
+
+pub fn Network.duplicate(edit self, at: Size) {
+  claim are_votes_same(@nodes, old @nodes)
+
+  @wire.push(@wire[at])
+}
 
 pub fn Network.deliver(edit self, at: Size) {
   // Only an offer changes any votes: those of its two nodes, which end up at most one apart.
