@@ -57,6 +57,14 @@ test "weight decides, and not the number of voters" with scenarios {
   })
 }
 
+test "a comment doesn't hide the votes below it when lines end in CR alone" with scenarios {
+  with_tool(() => {
+    lines = run_command("run -", input: "vote a 1 # first\rvote b -5\rlink a b\r").stdout.lines()
+    expect lines[0] == "2 nodes, 1 link, total -4"
+    expect lines[lines.size - 1].starts_with("certified: minus wins, at ")
+  })
+}
+
 test "a run that's out of time announces nothing, and exits with 1" with scenarios {
   with_tool(() => {
     late = run_command("run pair --loss 0.99 --max-time 3")
