@@ -69,3 +69,45 @@ test "a file is accepted just if it's connected, with the votes and links that i
 
   expect Group.parse(text).votes() == votes
 }
+
+// Each way that Unicode has to end a line.
+table Ending          | text: Str {
+  lf                  | "\n"
+  cr_lf               | "\r\n"
+  cr                  | "\r"
+  vertical_tab        | "\u{b}"
+  form_feed           | "\u{c}"
+  next_line           | "\u{85}"
+  line_separator      | "\u{2028}"
+  paragraph_separator | "\u{2029}"
+}
+
+// What comes after the words of a line.
+data Tail { comment: Text?, ending: Ending }
+
+fn Tail.text(self) -> Text {
+  var comment = @comment else return @ending.text
+  for ending in Ending.all { comment = comment.replace(ending.text, " ") }
+  "#{comment}{@ending.text}"
+}
+
+test "every line counts, however it ends and whatever its comment says" (
+  votes: [Int; 3],
+  tails: [Tail; 5],
+) {
+  lines: List<Text> = [
+    "vote a {votes[0]}",
+    "vote b {votes[1]}",
+    "link a b",
+    "vote c {votes[2]}",
+    "link b c",
+  ]
+  var text = ""
+  for at, line in lines { text.add("{line}{tails[at].text()}") }
+  expect Group.parse(text).members == [
+    Member { name: "a", vote: votes[0], contacts: [1] },
+    Member { name: "b", vote: votes[1], contacts: [0, 2] },
+    Member { name: "c", vote: votes[2], contacts: [1] },
+  ]
+  expect refusal("{text}vote a 0") == "line 6: a already has a vote"
+}
