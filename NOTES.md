@@ -26,6 +26,7 @@
 - A vote is any 64-bit integer, and the total may be larger. A vote of 0 starts undecided.
 - A file's lines come in any order, and `#` begins a comment. A repeated link counts once. A second vote
   for a name, a link to itself or to a name with no vote, and an empty or disconnected graph are refused.
+- A line, and so a comment, ends at LF, CR LF, CR, VT, FF, U+0085, U+2028 or U+2029.
 - When a sum is odd, the larger half goes to the node that had less, so single votes wander the graph.
 - Votes that cancel exactly leave both nodes undecided. Two nodes with no weight don't change each other.
 - A node declines an offer while it waits on its own, or if the offer is from before its latest count.

@@ -57,12 +57,29 @@ fn invalid_line(index: Int, reason: Str) -> InvalidGroup {
   InvalidGroup { reason: "line {index + 1}: {reason}" }
 }
 
+// Unicode's line endings, apart from LF. CR LF comes first, so that it counts once.
+const other_line_endings: List<Text> = [
+  "\r\n",
+  "\r",
+  "\u{b}",
+  "\u{c}",
+  "\u{85}",
+  "\u{2028}",
+  "\u{2029}",
+]
+
+// `lines` only splits at LF, so a comment would run past any other ending and hide the votes below.
+fn with_lf_endings(take text: Text) -> Text {
+  for ending in other_line_endings { text = text.replace(ending, "\n") }
+  text
+}
+
 // Reads lines of `vote NAME NUMBER` and `link NAME NAME`, in any order. A # begins a comment.
 pub fn Group.parse(text: Str) -> Group {
   var ids = Map<Text, NodeId>()
   var votes = List<(Text, Int)>()
   var named_links = List<(Int, Text, Text)>()
-  for index, line in text.trim_prefix("\u{feff}").lines() {
+  for index, line in with_lf_endings(text).lines() {
     match line.cut('#').0.words().list() {
       [] => {}
       ["vote", name, number] => {
