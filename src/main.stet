@@ -27,7 +27,13 @@ fn run(options: Options, file: cli.FileOrDash, is_traced: Bool) -> u8 {
 
   group = read_group(file)
   var trial = Trial(group, options.conditions(), options.seed)
-  story.tell(edit trial, group, options.time_limit(), is_traced, line => Console.print(line))
+  story.tell(edit trial, group, options.time_limit(), is_traced, line => {
+    Console.print(line)
+
+    // The next row may be hours away. A trace needs no flush, since it keeps filling the buffer.
+    if not is_traced { _ = Stdout.flush() }
+  })
+
   if trial.outcome.verdict is none { 1 } else { 0 }
 }
 
