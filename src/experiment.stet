@@ -1,7 +1,7 @@
 // Many trials on one graph with one margin.
 import parallel
 import random
-import ./group { Group, InvalidGroup }
+import ./group { Group, InvalidGroup, have_same_contacts }
 import ./network { true_verdict }
 import ./shape { votes_with_margin }
 import ./simulation { Conditions }
@@ -55,6 +55,9 @@ pub fn Experiment.measure(
 fn Experiment.run_trial(self, conditions: Conditions, limit: F64, seed: Int) -> Measurement {
   claim if result.outcome.verdict is some(verdict) { verdict == true_verdict(@total()) }
 
+  // Every trial runs on the experiment's own graph.
+  claim before Trial.new(dealt, _, _) { have_same_contacts(dealt, @group) }
+
   group = @deal(seed)
   var trial = Trial(group, conditions, seed)
   trial.run_until(limit, (_, _) => {})
@@ -63,6 +66,7 @@ fn Experiment.run_trial(self, conditions: Conditions, limit: F64, seed: Int) -> 
 
 fn Experiment.deal(self, seed: Int) -> Group {
   claim result.total() == @total()
+  claim have_same_contacts(result, @group)
 
   margin = @margin else return @group
   var votes = votes_with_margin(@group.members.size, margin)

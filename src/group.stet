@@ -37,10 +37,16 @@ pub fn Group.new(votes: [(Text, Int)], links: [(NodeId, NodeId)]) -> Group {
 
 pub fn Group.votes(self) -> List<Int> { @members.map(member => member.vote) }
 
+pub spec fn have_same_contacts(a: Group, b: Group) -> Bool {
+  a.members.size == b.members.size
+    and every id, member in a.members { member.contacts == b.members[id].contacts }
+}
+
 pub fn Group.with_votes(self, votes: [Int]) -> Group {
   require votes.size == @members.size
   claim result.members.map(member => member.vote) == votes
   claim result.total() == votes.sum()
+  claim have_same_contacts(result, self)
 
   Group { members: List.filled_by(votes.size, id => Member { ..@members[id], vote: votes[id] }) }
 }

@@ -25,6 +25,9 @@ fn run(options: Options, file: cli.FileOrDash, is_traced: Bool) -> u8 {
     }
   }
 
+  // The trial has the file's own votes and contacts.
+  claim before Trial.new(voters, _, _) { read_group(file) returned voters }
+
   group = read_group(file)
   var trial = Trial(group, options.conditions(), options.seed)
   story.tell(edit trial, group, options.time_limit(), is_traced, line => {
