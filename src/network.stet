@@ -75,6 +75,10 @@ spec fn total_counted(nodes: [Node], round: Int) -> Int {
 pub fn Network.new(votes: [Int]) -> Network {
   claim result.original == votes
 
+  // Each node starts with its own vote, and no leaning.
+  claim result.nodes.size == votes.size
+  claim every id, weight in votes { due(result.nodes, id) == Vote { weight } }
+
   nodes = List.filled_by(votes.size, id => Node(id, votes[id]))
   Network { original: votes, nodes, collector: Collector(votes.size) }
 }
