@@ -8,6 +8,15 @@
   before it sends anything, and that it comes back in the end. The collector doesn't crash, and nobody lies.
 - **What is the settling time?** We take it to be the moment from which every node backs the winner,
   or in a tie, from which no weight is left. The time of the certificate is reported beside it.
+- **May counting slow the meetings?** Today it does, since a node declines an offer from before its latest
+  count. That adds some 5 to 12% to the settling time on a complete graph of 36. Rarer counts would add
+  less, but certify later.
+- **Should a waiting node decline offers?** Today it does, so under heavy loss nearly all are declined, and
+  at `--loss 0.99` six nodes take many minutes. Resending an offer sooner would help, and change every time.
+- **Should `--crash-rate` count a node's downtime?** Today it doesn't, so 0.1 gives about 0.08 crashes per
+  node in a unit of time, and 0.5 gives about 0.21.
+- **Should `compare`'s rows be independent?** Today each row's trials use the same seeds, so similar graphs
+  can share a trial's luck. A statistical test between two rows mustn't treat them as independent.
 
 ## Rules that must always hold
 1. The sum of all votes, including those in unfinished exchanges, never changes, whatever is lost,

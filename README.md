@@ -81,7 +81,9 @@ commands take these options. For a nearly perfect network, use
 
 The exit code is 0 if every trial was certified, 1 if one ran out of time, and 2 for a mistake in the
 input. The work grows as nodes × time: a margin of one among 1,000 nodes takes seconds a trial on a grid, and
-much longer on a line.
+much longer on a line. Heavy loss is costly too: the time grows as 1 / (1 - loss)⁴, so two-labs.txt settles
+at about 400 with `--loss 0.5`, and 200,000 with `--loss 0.9`. `run` prints its rows as they come, but
+`compare` prints nothing until it ends, so give a long one `--max-time`.
 
 ## How sure is it?
 
@@ -94,14 +96,14 @@ repeats and crashes:
 | A certified winner matches the sign of that total. An exact tie is never certified as a win, nor a win as a tie. A certificate is never taken back. | [network](src/network.stet) |
 | Once a winner is certified, every node holds weight for it or leans toward it. Once a tie is, no node holds any weight. | [network](src/network.stet) |
 | A meeting leaves two whole numbers that add up as before and differ by at most one. Counting a share from when it's saved, nothing else changes a vote, not even a crash. | [vote](src/vote.stet), [network](src/network.stet) |
-| Nodes only make offers to their contacts. | [simulation](src/simulation.stet) |
+| Each node starts with its own vote, and only makes offers to its contacts. Dealing out a margin leaves the contacts as they were. | [network](src/network.stet), [simulation](src/simulation.stet), [experiment](src/experiment.stet) |
 | A trial reports just the verdict that its collector certified. | [trial](src/trial.stet) |
 | The last line of a finished `run` announces the true result for the votes that it read, or else says that nothing was certified. | [main](src/main.stet), [story](src/story.stet) |
 | The votes that `compare` deals add up to the margin. Each verdict that it puts in its table or CSV is the true result for the margin beside it, or `none`. | [experiment](src/experiment.stet), [comparison](src/comparison.stet) |
 
 **Where the proofs stop.**
-- They take it that a node saves each step all at once before it sends anything, and that no message is
-  forged or corrupted.
+- They take it that a node saves each step all at once before it sends anything, and never loses what it
+  saved. They also take it that the collector never crashes, and that no message is forged or corrupted.
 - They begin with the votes and contacts that were read. Reading them from a file, building the standard
   graphs and choosing which graphs and margins to compare are only tested.
 - For `compare` they end at the cells. Writing the table's margin with its sign, laying the cells out and
