@@ -1,23 +1,5 @@
 # Notes
 
-## Open questions about the spec
-- **What does the collector count?** If it added up the nodes' values, it would know the answer before
-  any meeting. So it only counts heads: how many nodes hold weight for each side, and how the others
-  lean. It certifies a winner once all agree and some weight is left, and a tie once none is left.
-- **What survives a crash?** We take it that a node has a little storage that it saves all at once,
-  before it sends anything, and that it comes back in the end. The collector doesn't crash, and nobody lies.
-- **What is the settling time?** We take it to be the moment from which every node backs the winner,
-  or in a tie, from which no weight is left. The time of the certificate is reported beside it.
-- **May counting slow the meetings?** Today it does, since a node declines an offer from before its latest
-  count. That adds some 5 to 12% to the settling time on a complete graph of 36. Rarer counts would add
-  less, but certify later.
-- **Should a waiting node decline offers?** Today it does, so under heavy loss nearly all are declined, and
-  at `--loss 0.99` six nodes take many minutes. Resending an offer sooner would help, and change every time.
-- **Should `--crash-rate` count a node's downtime?** Today it doesn't, so 0.1 gives about 0.08 crashes per
-  node in a unit of time, and 0.5 gives about 0.21.
-- **Should `compare`'s rows be independent?** Today each row's trials use the same seeds, so similar graphs
-  can share a trial's luck. A statistical test between two rows mustn't treat them as independent.
-
 ## Rules that must always hold
 1. The sum of all votes, including those in unfinished exchanges, never changes, whatever is lost,
    repeated or late, and whichever nodes crash.
@@ -32,20 +14,30 @@
    no weight.
 
 ## Other rules that a user would notice
+- The collector only counts heads: how many nodes hold weight for each side, and how the others lean. If
+  it added up their values, it would know the answer before any meeting. It certifies a winner once all
+  agree and some weight is left, and a tie once none is left.
+- A node has a little storage that survives a crash, and saves it all at once, before it sends anything.
+  A crashed node comes back in the end. The collector doesn't crash, and nobody lies.
+- The settling time is the moment from which every node backs the winner, or in a tie, from which no
+  weight is left. The time of the certificate is reported beside it.
 - A vote is any 64-bit integer, and the total may be larger. A vote of 0 starts undecided.
 - A file's lines come in any order, and `#` begins a comment. A repeated link counts once. A second vote
   for a name, a link to itself or to a name with no vote, and an empty or disconnected graph are refused.
 - A line, and so a comment, ends at LF, CR LF, CR, VT, FF, U+0085, U+2028 or U+2029.
 - When a sum is odd, the larger half goes to the node that had less, so single votes wander the graph.
 - Votes that cancel exactly leave both nodes undecided. Two nodes with no weight don't change each other.
-- A node declines an offer while it waits on its own, or if the offer is from before its latest count.
-  So long delays and lost polls slow the meetings too.
+- A node declines an offer from before its latest count. So counting slows the meetings, by some 5 to 12%
+  on a complete graph of 36, and so do long delays and lost polls.
+- A node declines an offer while it waits on its own. So under heavy loss nearly all are declined, and at
+  `--loss 0.99` six nodes take many minutes.
 - The collector reaches every node directly, over the same faulty network, and wakes as often as a node.
 - A crash strikes in a node's next step: before it saves, before it sends, or after. Messages that reach
   a node while it's down count as lost. Delays and downtimes are exponential.
 - Messages that a crash keeps a node from sending count as neither sent nor lost.
 - `--crash-rate` applies to a node while it's up and has no crash pending. So a run has fewer crashes than
-  rate × nodes × time, and far fewer if the rate is high or the downtime long.
+  rate × nodes × time: by default, 0.1 gives about 0.08 per node in a unit of time, and 0.5 about 0.21.
+- A run waits for a crashed node however long it's down, unless `--max-time` comes first.
 - `--loss`, `--duplication` and `--crash-rate` have to be less than 1.
 - The timeline's stances count a meeting from when the partner saves it, even if the opener hasn't heard.
 - `--margin` deals votes of +1 and -1 at random for each trial, with one 0 if the numbers need it. It
@@ -53,5 +45,7 @@
 - With no `--graph`, `compare` uses every standard graph, unless it's given files and no `--nodes`.
 - A grid is as square as it can be, and doesn't wrap. A random graph is a random tree with about one more
   link for each node. It's drawn once from `--seed`, and shared by the trials.
+- Every row of a comparison uses the same trial seeds, so the rows aren't independent samples.
+- A file's name goes into the CSV as it was given, even if a spreadsheet would take it for a formula.
 - Percentiles go by nearest rank, and count unfinished trials as the slowest.
 - `run --seed` replays a trial in the CSV, given the same votes on the same graph and the same options.

@@ -63,6 +63,9 @@ every trial as CSV:
     tmp/main compare examples/two-labs.txt --graph ring --nodes 6 --margin 1
     tmp/main compare --graph ring --nodes 16 --nodes 32 --nodes 64 --margin 1 --trials 100 --csv
 
+The rows of a comparison share their trial seeds, so they aren't independent samples. Similar graphs can
+share a trial's luck, and a statistical test between two rows has to allow for that.
+
 ## The network
 
 Time is continuous, and each node wakes to make or repeat an offer once in a unit, on average. Both
