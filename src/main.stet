@@ -41,6 +41,15 @@ fn run(options: Options, file: cli.FileOrDash, is_traced: Bool) -> u8 {
 }
 
 fn compare(options: Options, files: [cli.FileOrDash], request: Compare) -> u8 {
+  // Before each experiment begins, the CSV's header and every earlier experiment have been printed,
+  // and nothing is left in the buffer.
+  claim before Row.measure(_) {
+    if request.csv {
+      Console.print.calls.size == 1 + Row.measure.calls.size
+        and after Console.print(_) returned _ { Stdout.flush called }
+    }
+  }
+
   supplied = files.map(file => ("{file.text()}", read_group(file)))
   rows = comparison.plan(request, supplied, options.seed).map(experiment => {
     Row.measure(
@@ -57,6 +66,9 @@ fn compare(options: Options, files: [cli.FileOrDash], request: Compare) -> u8 {
 }
 
 fn dispatch(options: Options) -> u8 {
+  // A command that's refused prints nothing.
+  claim if fails { Console.print never called }
+
   match options.command {
     :run(file, how) => run(options, file, how.trace)
     :compare(files, request) => compare(options, files, request)
