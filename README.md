@@ -85,8 +85,9 @@ commands take these options. For a nearly perfect network, use
 The exit code is 0 if every trial was certified, 1 if one ran out of time, and 2 for a mistake in the
 input. The work grows as nodes × time: a margin of one among 1,000 nodes takes seconds a trial on a grid, and
 much longer on a line. Heavy loss is costly too: the time grows as 1 / (1 - loss)⁴, so two-labs.txt settles
-at about 400 with `--loss 0.5`, and 200,000 with `--loss 0.9`. `run` prints its rows as they come, but
-`compare` prints nothing until it ends, so give a long one `--max-time`.
+at about 400 with `--loss 0.5`, and 200,000 with `--loss 0.9`. `run` prints its rows as they come, and
+`compare --csv` prints each experiment (one graph, size and margin) as soon as its trials are done, so
+stopping it keeps those. The table only comes at the end, so give a long one `--max-time`.
 
 ## How sure is it?
 
@@ -103,6 +104,8 @@ repeats and crashes:
 | A trial reports just the verdict that its collector certified. | [trial](src/trial.stet) |
 | The last line of a finished `run` announces the true result for the votes that it read, or else says that nothing was certified. | [main](src/main.stet), [story](src/story.stet) |
 | The votes that `compare` deals add up to the margin. Each verdict that it puts in its table or CSV is the true result for the margin beside it, or `none`. | [experiment](src/experiment.stet), [comparison](src/comparison.stet) |
+| `compare --csv` prints its header, and then nothing but the lines of the experiment that it last ran. It has printed and flushed every earlier experiment before it begins the next. | [main](src/main.stet) |
+| A command that's refused for its files or its margins has printed nothing. | [main](src/main.stet) |
 
 **Where the proofs stop.**
 - They take it that a node saves each step all at once before it sends anything, and never loses what it
@@ -110,7 +113,7 @@ repeats and crashes:
 - They begin with the votes and contacts that were read. Reading them from a file, building the standard
   graphs and choosing which graphs and margins to compare are only tested.
 - For `compare` they end at the cells. Writing the table's margin with its sign, laying the cells out and
-  printing them are only tested. So are the exit codes, and the rest of what `run` prints.
+  printing the table are only tested. So are the exit codes, and the rest of what `run` prints.
 - They don't say that a result is ever reached, or that the program never runs out of memory or panics.
   Indexes and sums that aren't proved safe are checked as it runs, and so are the options' ranges.
 

@@ -137,38 +137,37 @@ fn bar(median: F64?, slowest: F64) -> Text {
   "#".repeat((time / slowest * F64(bar_width)).ceil().to_int_clamped(1, bar_width))
 }
 
+pub const csv_header =
+  "graph,nodes,margin,seed,verdict,canceled,settled,certified,sent,duplicated,lost,crashes"
+
 // Has a line for each trial. A time that wasn't reached is left empty.
-pub fn as_csv(rows: [Row]) -> Text {
+pub fn as_csv(row: Row) -> Text {
   // No line has a verdict that's false for the margin beside it.
   claim before csv.add_exact_row(_, cells, _, _) {
-    cells.size > 4 and any row in rows {
-      cells[2] == "{row.margin}"
-        and (cells[4] == "none" or cells[4].bytes == true_announcement(row.margin))
-    }
+    cells.size > 4
+      and cells[2] == "{row.margin}"
+      and (cells[4] == "none" or cells[4].bytes == true_announcement(row.margin))
   }
 
-  var text =
-    "graph,nodes,margin,seed,verdict,canceled,settled,certified,sent,duplicated,lost,crashes\n"
-  for row in rows {
-    for trial in row.trials {
-      outcome = trial.outcome
-      var cells: List<Text> = [
-        row.label,
-        "{row.nodes}",
-        "{row.margin}",
-        "{trial.seed}",
-        verdict_cell(outcome.verdict),
-      ]
-      for time in [outcome.canceled_at, outcome.settled_at, outcome.certified_at] {
-        cells.push(if time is some(at) { at.to_fixed(4) } else { "" })
-      }
-
-      for count in [outcome.sent, outcome.duplicated, outcome.lost, outcome.crashes] {
-        cells.push("{count}")
-      }
-
-      csv.add_exact_row(edit text, cells, ',', :lf)
+  var text = ""
+  for trial in row.trials {
+    outcome = trial.outcome
+    var cells: List<Text> = [
+      row.label,
+      "{row.nodes}",
+      "{row.margin}",
+      "{trial.seed}",
+      verdict_cell(outcome.verdict),
+    ]
+    for time in [outcome.canceled_at, outcome.settled_at, outcome.certified_at] {
+      cells.push(if time is some(at) { at.to_fixed(4) } else { "" })
     }
+
+    for count in [outcome.sent, outcome.duplicated, outcome.lost, outcome.crashes] {
+      cells.push("{count}")
+    }
+
+    csv.add_exact_row(edit text, cells, ',', :lf)
   }
 
   text.trim_suffix("\n")

@@ -61,8 +61,8 @@ test "the table's columns are the 50th, 10th and 90th percentiles" {
 
 test "CSV has a line for each trial" {
   row = Row { label: "a,b", nodes: 9, margin: 1, trials: [win_at(2.5), unfinished] }
-  expect as_csv([row]).lines()[0]
+  expect csv_header
     == "graph,nodes,margin,seed,verdict,canceled,settled,certified,sent,duplicated,lost,crashes"
-  expect as_csv([row]).lines()[1..]
+  expect as_csv(row).lines()
     == [`"a,b",9,1,5,plus wins,0.0000,2.5000,3.5000,0,0,0,0`, `"a,b",9,1,6,none,,,,9,1,2,3`]
 }

@@ -15,6 +15,12 @@ fn read_group(file: cli.FileOrDash) -> Group {
   Group.parse(text) catch e { fail InvalidGroup { reason: "{name}: {e.reason}" } }
 }
 
+// Output to a file or a pipe is buffered, so stopping the program would lose it.
+fn print_now(text: Str) {
+  Console.print(text)
+  _ = Stdout.flush()
+}
+
 fn run(options: Options, file: cli.FileOrDash, is_traced: Bool) -> u8 {
   // Its last line announces the sign of the file's total. Only if it exits with 1 is there none.
   claim if succeeds {
@@ -31,10 +37,8 @@ fn run(options: Options, file: cli.FileOrDash, is_traced: Bool) -> u8 {
   group = read_group(file)
   var trial = Trial(group, options.conditions(), options.seed)
   story.tell(edit trial, group, options.time_limit(), is_traced, line => {
-    Console.print(line)
-
     // The next row may be hours away. A trace needs no flush, since it keeps filling the buffer.
-    if not is_traced { _ = Stdout.flush() }
+    if is_traced { Console.print(line) } else { print_now(line) }
   })
 
   if trial.outcome.verdict is none { 1 } else { 0 }
@@ -50,19 +54,40 @@ fn compare(options: Options, files: [cli.FileOrDash], request: Compare) -> u8 {
     }
   }
 
+  // What's printed after an experiment is that experiment's lines.
+  claim before Console.print(text) {
+    if request.csv {
+      if Row.measure called {
+        last Row.measure returned measured
+          and last comparison.as_csv(listed) returned lines
+          and identical(listed, measured)
+          and text == lines
+      } else {
+        text == comparison.csv_header
+      }
+    }
+  }
+
   supplied = files.map(file => ("{file.text()}", read_group(file)))
-  rows = comparison.plan(request, supplied, options.seed).map(experiment => {
-    Row.measure(
+  experiments = comparison.plan(request, supplied, options.seed)
+  if request.csv { print_now(comparison.csv_header) }
+
+  var rows = List<Row>(), is_all_certified = true
+  for experiment in experiments {
+    row = Row.measure(
       experiment,
       options.conditions(),
       options.time_limit(),
       request.trials,
       options.seed,
     )
-  })
 
-  Console.print(if request.csv { comparison.as_csv(rows) } else { comparison.as_table(rows) })
-  if rows.all(row => row.trials.all(trial => trial.outcome.verdict is not none)) { 0 } else { 1 }
+    if row.trials.any(trial => trial.outcome.verdict is none) { is_all_certified = false }
+    if request.csv { print_now(comparison.as_csv(row)) } else { rows.push(row) }
+  }
+
+  if not request.csv { Console.print(comparison.as_table(rows)) }
+  if is_all_certified { 0 } else { 1 }
 }
 
 fn dispatch(options: Options) -> u8 {

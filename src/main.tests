@@ -120,6 +120,52 @@ test "compare reports unfinished trials and impossible margins" with scenarios {
   })
 }
 
+const csv_header =
+  "graph,nodes,margin,seed,verdict,canceled,settled,certified,sent,duplicated,lost,crashes"
+
+fn listed(exit_code: u8, lines: [Str]) -> CommandResult {
+  CommandResult { exit_code, stdout: "{csv_header}\n{lines.join("\n")}\n" }
+}
+
+test "the CSV has one header, and then each experiment's trials in order" with scenarios {
+  with_tool(() => {
+    write_file("pair.txt", "vote a 3\nvote b -4\nlink a b\n")
+    command = "compare pair.txt --graph ring --nodes 3 --margin 0 --margin -1 --trials 2 --csv"
+    expect run_command(command) == listed(0, [
+      "pair.txt,2,0,197854906617799,an exact tie,0.1007,0.1007,2.1447,15,3,3,0",
+      "pair.txt,2,0,146489885476662,an exact tie,0.9503,0.9503,2.7307,16,2,3,0",
+      "pair.txt,2,-1,197854906617799,minus wins,0.0000,0.1007,2.1447,15,3,3,0",
+      "pair.txt,2,-1,146489885476662,minus wins,0.0000,0.9503,2.7307,16,2,3,0",
+      "ring,3,0,197854906617799,an exact tie,0.8120,0.8120,7.2501,63,2,11,1",
+      "ring,3,0,146489885476662,an exact tie,0.7174,0.7174,3.4784,23,1,4,0",
+      "ring,3,-1,197854906617799,minus wins,0.8120,5.9088,8.8682,80,2,12,1",
+      "ring,3,-1,146489885476662,minus wins,0.7174,3.7357,4.4765,41,1,4,0",
+    ])
+  })
+}
+
+test "the CSV goes on after an experiment runs out of time, and still exits with 1" with scenarios {
+  with_tool(() => {
+    command = "compare --graph line --nodes 40 --nodes 2 --margin 1 --trials 2 --max-time 30 --csv"
+    expect run_command(command) == listed(1, [
+      "line,40,1,197854906617799,none,,,,2854,132,398,14",
+      "line,40,1,146489885476662,none,,,,3066,166,337,6",
+      "line,2,1,197854906617799,plus wins,0.0000,0.1007,2.1447,15,3,3,0",
+      "line,2,1,146489885476662,plus wins,0.0000,0.9503,2.7307,16,2,3,0",
+    ])
+  })
+}
+
+test "a mistake in a later experiment is refused before any CSV is printed" with scenarios {
+  with_tool(() => {
+    expect run_command("compare --graph ring --nodes 4 --nodes 2 --margin 3 --csv")
+      == refused("ring: 2 nodes can't have a margin of 3")
+    expect run_command("compare chain pair --margin -3 --csv")
+      == refused("pair: 2 nodes can't have a margin of -3")
+    expect run_command("compare pair missing --csv") == refused("missing: no such file or folder")
+  })
+}
+
 test "run replays a file's trial from the seed in the CSV" with scenarios {
   with_tool(() => {
     listing = run_command("compare pair --trials 2 --csv").stdout
@@ -155,8 +201,8 @@ test "a random graph is drawn from --seed" with scenarios {
   with_tool(() => {
     listing =
       run_command("compare --graph random --nodes 12 --margin 2 --trials 1 --csv --seed {seed}")
-    expect listing.stdout
-      == comparison.as_csv([Row.measure(experiment, defaults, 1e9, 1, seed)]) + "\n"
+    row = Row.measure(experiment, defaults, 1e9, 1, seed)
+    expect listing.stdout == "{csv_header}\n{comparison.as_csv(row)}\n"
   })
 }
 
