@@ -166,6 +166,32 @@ test "a mistake in a later experiment is refused before any CSV is printed" with
   })
 }
 
+// A trial with this option ends before its first step.
+const no_time = "--max-time 1e-9"
+
+test "a size beyond a limit is refused, with a message that gives the limit" with scenarios {
+  (request, words) = each(
+    ("--nodes 4001 --margin 1 --trials 1", "complete 4000"),
+    ("pair --nodes 4001 --margin 1 --trials 1", "complete 4000"),
+    ("--graph ring --graph complete --nodes 4 --nodes 4001 --margin 1 --trials 1", "complete 4000"),
+    ("--graph ring --nodes 1000001 --margin 1 --trials 1", "--nodes 1000000"),
+    ("--graph ring --nodes 3 --margin 1 --trials 1000001", "--trials 1000000"),
+  )
+  with_tool(() => {
+    answer = run_command("compare {request} {no_time} {each("", "--csv")}")
+    expect answer.exit_code == 2 and answer.stdout == ""
+    expect words.words().all(word => answer.stderr.words().has(word))
+  })
+}
+
+test "only the complete graph is limited to 4000 nodes" with scenarios {
+  shape = each("random", "grid", "star", "ring", "line")
+  with_tool(() => {
+    command = "compare --graph {shape} --nodes 4001 --margin 1 --trials 1 {no_time} --csv"
+    expect run_command(command) == listed(1, ["{shape},4001,1,197854906617799,none,,,,0,0,0,0"])
+  })
+}
+
 test "run replays a file's trial from the seed in the CSV" with scenarios {
   with_tool(() => {
     listing = run_command("compare pair --trials 2 --csv").stdout
