@@ -5,8 +5,16 @@ import system
 import ./comparison { Row }
 import ./group { Group, InvalidGroup }
 import ./options { Compare, Options }
+import ./shape { Shape }
 import ./story
 import ./trial { Trial }
+
+// No command builds a standard graph, or starts an experiment, that's beyond the limits.
+claim before Shape.build(kind, size) {
+  size <= if kind == :complete { 4000 } else { 1_000_000 }
+}
+
+claim before Row.measure(trials: count) { count <= 1_000_000 }
 
 fn read_group(file: cli.FileOrDash) -> Group {
   bytes = io.reader_or_stdin(file.path()).read_all()
