@@ -63,6 +63,9 @@ every trial as CSV:
     tmp/main compare examples/two-labs.txt --graph ring --nodes 6 --margin 1
     tmp/main compare --graph ring --nodes 16 --nodes 32 --nodes 64 --margin 1 --trials 100 --csv
 
+`--nodes` and `--trials` are each at most 1000000. The complete graph has at most 4000 nodes, even when it
+comes by default, so for a larger size choose the other graphs with `--graph`. Your own file has no limit.
+
 The rows of a comparison share their trial seeds, so they aren't independent samples. Similar graphs can
 share a trial's luck, and a statistical test between two rows has to allow for that.
 
@@ -105,6 +108,7 @@ repeats and crashes:
 | The last line of a finished `run` announces the true result for the votes that it read, or else says that nothing was certified. | [main](src/main.stet), [story](src/story.stet) |
 | The votes that `compare` deals add up to the margin. Each verdict that it puts in its table or CSV is the true result for the margin beside it, or `none`. | [experiment](src/experiment.stet), [comparison](src/comparison.stet) |
 | `compare --csv` prints its header, and then nothing but the lines of the experiment that it last ran. It has printed and flushed every earlier experiment before it begins the next. | [main](src/main.stet) |
+| No standard graph is built with more than 1000000 nodes, nor a complete one with more than 4000. No experiment has more than 1000000 trials. | [main](src/main.stet) |
 | A command that's refused for its files or its margins has printed nothing. | [main](src/main.stet) |
 
 **Where the proofs stop.**

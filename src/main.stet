@@ -4,7 +4,7 @@ import io
 import system
 import ./comparison { Row }
 import ./group { Group, InvalidGroup }
-import ./options { Compare, Options }
+import ./options { Compare, Options, with_limit }
 import ./shape { Shape }
 import ./story
 import ./trial { Trial }
@@ -109,7 +109,7 @@ fn dispatch(options: Options) -> u8 {
 }
 
 fn main() -> u8 {
-  options = cli.read<Options>("majority") catch e { return cli.report(e) }
+  options = cli.read<Options>("majority") catch e { return cli.report(with_limit(e)) }
   dispatch(options) catch e {
     reason = match e {
       InvalidGroup(invalid) => invalid.reason

@@ -172,15 +172,36 @@ const no_time = "--max-time 1e-9"
 test "a size beyond a limit is refused, with a message that gives the limit" with scenarios {
   (request, words) = each(
     ("--nodes 4001 --margin 1 --trials 1", "complete 4000"),
+    ("--nodes 100000", "complete 4000"),
     ("pair --nodes 4001 --margin 1 --trials 1", "complete 4000"),
     ("--graph ring --graph complete --nodes 4 --nodes 4001 --margin 1 --trials 1", "complete 4000"),
     ("--graph ring --nodes 1000001 --margin 1 --trials 1", "--nodes 1000000"),
     ("--graph ring --nodes 3 --margin 1 --trials 1000001", "--trials 1000000"),
+    ("--graph ring --nodes 99999999999999999999", "--nodes 1000000"),
+    ("--trials 99999999999999999999", "--trials 1000000"),
   )
   with_tool(() => {
     answer = run_command("compare {request} {no_time} {each("", "--csv")}")
     expect answer.exit_code == 2 and answer.stdout == ""
     expect words.words().all(word => answer.stderr.words().has(word))
+  })
+}
+
+test "a size that's too large is refused before any file is read" with scenarios {
+  with_tool(() => {
+    expect run_command("compare missing --nodes 4001").stderr.contains("at most 4000 nodes")
+  })
+}
+
+test "the help gives the limits" with scenarios {
+  (option, limit) = each(
+    ("--nodes", "1 to 1000000)"),
+    ("--nodes", "at most 4000 for complete"),
+    ("--trials", "1 to 1000000)"),
+  )
+  with_tool(() => {
+    help = run_command("compare --help").stdout
+    expect help.lines().any(line => line.trim().starts_with(option) and line.contains(limit))
   })
 }
 

@@ -1,6 +1,6 @@
 // The command line. The comments here are its help.
 import cli
-import ./shape { NodeCount, Shape }
+import ./shape { NodeCount, Shape, max_nodes }
 import ./simulation { Chance, Conditions, Span }
 
 pub type Command =
@@ -13,15 +13,25 @@ pub data Run {
 }
 
 pub data Compare {
-  graph: List<Shape>,      // a standard graph (all of them, if there are no files)
-  nodes: List<NodeCount>,  // a size for the standard graphs (36 by default)
+  graph: List<Shape>,  // a standard graph (all of them, if there are no files)
+  // a size for the standard graphs (36 by default, and at most 4000 for complete)
+  nodes: List<NodeCount>,
   // deal out votes of +1 and -1 with this total (by default 0, 1, 2 and 8, or a file's own votes)
   margin: List<Int>,
   trials: TrialCount = 25,  // how many runs of each
   csv: Bool = false,        // print every trial as CSV, in place of the table
 }
+  where does_complete_fit(graph, nodes),
+    "the complete graph has at most 4000 nodes. Use --graph to choose others"
 
-pub type TrialCount = Int where 1 <= it <= 4_294_967_295
+// Its links grow as the square of its size. With --nodes and no --graph, every shape is used.
+fn does_complete_fit(shapes: [Shape], sizes: [NodeCount]) -> Bool {
+  is_wanted = shapes.is_empty() or shapes.has(:complete)
+  not is_wanted or sizes.all(size => size <= 4000)
+}
+
+const max_trials = 1_000_000
+pub type TrialCount = Int where 1 <= it <= max_trials
 
 // Finds an exact majority by pairwise meetings, on a simulated network. In a unit of time, each
 // node wakes once on average.
@@ -40,6 +50,16 @@ pub Options is cli.Cli { command as "COMMAND" }
 pub Command is cli.Cli
 pub Run is cli.Cli
 pub Compare is cli.Cli { graph as "--graph" }
+
+// cli only says "out of range" of a number that needs more than 64 bits, so this gives the limit.
+pub fn with_limit(take error: cli.Error) -> cli.Error {
+  if error.reason is not :invalid { return error }
+  match "{error.name}" {
+    "--nodes" => cli.invalid("majority", "--nodes must be 1 to {max_nodes}")
+    "--trials" => cli.invalid("majority", "--trials must be 1 to {max_trials}")
+    else => error
+  }
+}
 
 pub fn Options.conditions(self) -> Conditions {
   Conditions {

@@ -5,8 +5,8 @@ import ./message { NodeId }
 
 pub type Shape = complete | random | grid | star | ring | line
 
-// Union-find numbers its nodes in 32 bits.
-pub type NodeCount = Int where 1 <= it <= 4_294_967_295
+pub const max_nodes = 1_000_000
+pub type NodeCount = Int where 1 <= it <= max_nodes
 
 // Returns a group in which everyone abstains. Only a random graph uses `rng`.
 pub fn Shape.build(self, size: NodeCount, edit rng: random.Rng) -> Group {
