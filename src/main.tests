@@ -1,4 +1,5 @@
 // These tests run the real main on a simulated machine.
+import sim
 import server/scenarios { CommandResult, run_command, write_file }
 import ./simulation { Conditions }
 import ./trial { Outcome }
@@ -190,6 +191,17 @@ test "a size beyond a limit is refused, with a message that gives the limit" wit
 test "a size that's too large is refused before any file is read" with scenarios {
   with_tool(() => {
     expect run_command("compare missing --nodes 4001").stderr.contains("at most 4000 nodes")
+  })
+}
+
+test "an impossible margin is refused without first building a large graph" with scenarios {
+  with_tool(() => {
+    bytes = sim.bytes_allocated(() => {
+      expect run_command("compare --graph ring --nodes 1000000 --nodes 2 --margin 3")
+        == refused("ring: 2 nodes can't have a margin of 3")
+    })
+
+    expect bytes < 10_000_000
   })
 }
 
