@@ -52,15 +52,23 @@ fn run(options: Options, file: cli.FileOrDash, is_traced: Bool) -> u8 {
   if trial.outcome.verdict is none { 1 } else { 0 }
 }
 
+// The header and every experiment so far have been printed, and nothing is left in the buffer.
+spec fn is_csv_up_to_date() -> Bool {
+  Console.print.calls.size == 1 + Row.measure.calls.size
+    and after Console.print(_) returned _ { Stdout.flush called }
+}
+
 fn compare(options: Options, files: [cli.FileOrDash], request: Compare) -> u8 {
-  // Before each experiment begins, the CSV's header and every earlier experiment have been printed,
-  // and nothing is left in the buffer.
-  claim before Row.measure(_) {
-    if request.csv {
-      Console.print.calls.size == 1 + Row.measure.calls.size
-        and after Console.print(_) returned _ { Stdout.flush called }
-    }
+  // Slow work never keeps the CSV waiting, and a refusal never waits for a graph to be built.
+  claim before Shape.build(_) {
+    if request.csv { is_csv_up_to_date() }
   }
+
+  claim before Row.measure(_) {
+    if request.csv { is_csv_up_to_date() }
+  }
+
+  claim if fails { Shape.build never called }
 
   // What's printed after an experiment is that experiment's lines.
   claim before Console.print(text) {
