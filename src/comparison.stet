@@ -3,8 +3,8 @@ import csv
 import random
 import unicode
 import ./census { Verdict }
-import ./experiment { Experiment, Measurement, are_verdicts_true, percentile }
-import ./group { Group }
+import ./experiment { Experiment, Measurement, are_verdicts_true, does_margin_fit, percentile }
+import ./group { Group, InvalidGroup }
 import ./options { Compare }
 import ./shape { NodeCount, Shape }
 import ./simulation { Conditions }
@@ -40,13 +40,55 @@ spec fn true_cell(margin: Int, is_certified: Bool) -> [u8] {
   if is_certified { true_announcement(margin) } else { "none" }
 }
 
-// Returns the experiments on the user's own groups, and then those on standard graphs.
-pub fn plan(request: Compare, supplied: [(Text, Group)], seed: Int) -> List<Experiment> {
-  var experiments = List<Experiment>()
-  for (label, group) in supplied {
-    if request.margin.is_empty() { experiments.push(Experiment(label, group, none)) }
-    for margin in request.margin { experiments.push(Experiment(label, group, margin)) }
+// A standard graph can take seconds and hundreds of megabytes, so it's only built in its turn.
+type Graph = own(read Group) | standard(Shape, NodeCount)
+
+fn Graph.size(self) -> Size {
+  match self {
+    :own(group) => group.members.size
+    :standard(_, size) => size
   }
+}
+
+// The experiments on one graph, of which there's one for each margin.
+pub type Series { pub readonly label: Text, graph: Graph, pub readonly margins: List<Int?> }
+  claim if @graph is :standard(:complete, size) { size <= 4000 }
+  claim every margin in @margins { does_margin_fit(margin, @graph.size()) }
+
+fn Series.new(label: Str, graph: Graph, margins: [Int]) -> Series {
+  proved require if graph is :standard(:complete, nodes) { nodes <= 4000 }
+
+  size = graph.size()
+  if margins.first_where(margin => not (-size <= margin <= size)) is some(margin) {
+    fail InvalidGroup {
+      reason: "{label}: {size.with_noun("node", "nodes")} can't have a margin of {margin}",
+    }
+  }
+
+  // With no margins, the group keeps its own votes.
+  Series {
+    label,
+    graph,
+    margins: if margins.is_empty() { [none] } else { margins.map(margin => some(margin)) },
+  }
+}
+
+pub fn Series.build_group(self, seed: Int) -> Group {
+  claim every margin in @margins { does_margin_fit(margin, result.members.size) }
+
+  match @graph {
+    :own(group) => group
+    :standard(shape, size) => {
+      var rng = random.stream(seed, 2)  // Streams 0 and 1 are the trials'.
+      shape.build(size, edit rng)
+    }
+  }
+}
+
+// Lists the user's own groups, and then the standard graphs. It fails if any margin is impossible.
+pub fn plan(request: Compare, supplied: [(Text, Group)]) -> List<Series> {
+  var planned = List<Series>()
+  for (label, group) in supplied { planned.push(Series(label, :own(group), request.margin)) }
 
   wants_every_shape =
     request.graph.is_empty() and (supplied.is_empty() or not request.nodes.is_empty())
@@ -54,19 +96,17 @@ pub fn plan(request: Compare, supplied: [(Text, Group)], seed: Int) -> List<Expe
   sizes = if request.nodes.is_empty() { default_sizes } else { request.nodes }
   for shape in shapes {
     for size in sizes {
-      var rng = random.stream(seed, 2)  // Streams 0 and 1 are the trials'.
-      group = shape.build(size, edit rng)
       margins = if request.margin.is_empty() {
         default_margins.filter(margin => margin <= size)
       } else {
         request.margin
       }
 
-      for margin in margins { experiments.push(Experiment(shape.name, group, margin)) }
+      planned.push(Series(shape.name, :standard(shape, size), margins))
     }
   }
 
-  experiments
+  planned
 }
 
 pub fn as_table(rows: [Row]) -> Text {

@@ -4,7 +4,11 @@ import ./trial { Outcome }
 const no_options = Compare { graph: [], nodes: [], margin: [] }
 
 fn planned(request: Compare, supplied: [(Text, Group)] = []) -> List<Text> {
-  plan(request, supplied, 1).map(each => "{each.label} {each.group.members.size} {each.total()}")
+  plan(request, supplied).flat_map(series => series.margins.map(margin => {
+    group = series.build_group(1)
+    experiment = Experiment(series.label, group, margin)
+    "{experiment.label} {experiment.group.members.size} {experiment.total()}"
+  }))
 }
 
 test "with no options, every shape is tried with the margins that fit it" {
@@ -21,6 +25,18 @@ test "a file keeps its votes and stands alone, unless more is asked for" {
   expect planned(Compare { ..no_options, margin: [1], graph: [:ring] }, supplied)
     == ["mine 2 1", "ring 36 1"]
   expect planned(Compare { ..no_options, margin: [1], nodes: [2] }, supplied).size == 7
+}
+
+test "a margin can't be larger than the group" {
+  (request, supplied): (Compare, List<(Text, Group)>) = each(
+    (Compare { ..no_options, graph: [:ring], nodes: [3] }, []),
+    (no_options, [("mine", line_of([9, 9, 9]))]),
+  )
+  expect planned(Compare { ..request, margin: [3, -3] }, supplied).size == 2
+  expect plan(
+    Compare { ..request, margin: [1, each(4, -4, Int.min_value())] },
+    supplied,
+  ) fails InvalidGroup { .. }
 }
 
 fn win_at(time: F64) -> Measurement {

@@ -1,14 +1,14 @@
 // Many trials on one graph with one margin.
 import parallel
 import random
-import ./group { Group, InvalidGroup, have_same_contacts }
+import ./group { Group, have_same_contacts }
 import ./network { true_verdict }
 import ./shape { votes_with_margin }
 import ./simulation { Conditions }
 import ./trial { Outcome, Trial }
 
 // With a margin, each trial deals out new votes. Without one, it uses the group's own.
-pub type Experiment { pub readonly label: Text, pub readonly group: Group, margin: Int? }
+pub type Experiment { pub readonly label: Text, pub readonly group: read Group, margin: Int? }
 
 pub data Measurement { seed: Int, outcome: Outcome }
 
@@ -18,17 +18,13 @@ pub spec fn are_verdicts_true(trials: [Measurement], total: Int) -> Bool {
   }
 }
 
-pub fn Experiment.new(label: Str, take group: Group, margin: Int?) -> Experiment {
-  claim if succeeds {
-    result.group == group and result.total() == (margin else group.total())
-  }
+pub spec fn does_margin_fit(margin: Int?, size: Int) -> Bool {
+  if margin is some(wanted) { -size <= wanted <= size }
+}
 
-  size = group.members.size
-  if margin is some(wanted) and not (-size <= wanted <= size) {
-    fail InvalidGroup {
-      reason: "{label}: {size.with_noun("node", "nodes")} can't have a margin of {wanted}",
-    }
-  }
+pub fn Experiment.new(label: Str, group: Group, margin: Int?) -> Experiment {
+  proved require does_margin_fit(margin, group.members.size)
+  claim result.group == group and result.total() == (margin else group.total())
 
   Experiment { label, group, margin }
 }

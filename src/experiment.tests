@@ -2,14 +2,15 @@ import ./census { Verdict }
 import ./samples { line_of, stormy }
 import ./shape { Shape }
 
-fn experiment_on(shape: Shape, size: Int, margin: Int) -> Experiment {
+fn group_of(shape: Shape, size: Int) -> Group {
   var rng = random.new(1)
-  Experiment(shape.name, shape.build(size, edit rng), margin)
+  shape.build(size, edit rng)
 }
 
 test "every shape finds a margin of one, and a tie, through faults" {
   (margin, verdict) = each((1, Verdict.win(:plus)), (0, Verdict.tie), (-1, Verdict.win(:minus)))
-  results = experiment_on(each(Shape.all), 7, margin).measure(stormy, 100_000.0, 4, 1)
+  group = group_of(each(Shape.all), 7)
+  results = Experiment("any", group, margin).measure(stormy, 100_000.0, 4, 1)
   expect results.size == 4 and results.all(trial => trial.outcome.verdict == verdict)
 }
 
@@ -17,23 +18,21 @@ test "every shape finds a margin of one, and a tie, through faults" {
 // mean time for n = 10 is 4.5 (1 + 1/4 + 1/9 + 1/16 + 1/25) = 6.59, with a standard error of 0.1
 // here.
 test "on a perfect network, a tie on a complete graph takes as long as theory says" {
-  results = experiment_on(:complete, 10, 0).measure(Conditions { delay: 1e-6 }, 100_000.0, 2000, 1)
+  group = group_of(:complete, 10)
+  results = Experiment("tie", group, 0).measure(Conditions { delay: 1e-6 }, 100_000.0, 2000, 1)
   mean = results.filter_map(trial => trial.outcome.settled_at).sum() / 2000.0
   expect 6.29 < mean < 6.89
 }
 
 test "each trial deals the same votes to different nodes" {
-  experiment = experiment_on(:ring, 20, 2)
+  group = group_of(:ring, 20)
+  experiment = Experiment("ring", group, 2)
   (first, second) = (experiment.deal(1).votes(), experiment.deal(2).votes())
   expect first != second and first.sorted() == second.sorted() and first.sum() == 2
 }
 
 test "without a margin, the votes stay where they were put" {
   expect Experiment("own", line_of([5, 0, -2]), none).deal(1).votes() == [5, 0, -2]
-}
-
-test "a margin can't be larger than the group" {
-  expect experiment_on(:ring, 3, each(4, -4, Int.min_value())) fails InvalidGroup { .. }
 }
 
 test "a percentile counts unfinished trials as the slowest" {

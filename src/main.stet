@@ -3,6 +3,7 @@ import cli
 import io
 import system
 import ./comparison { Row }
+import ./experiment { Experiment }
 import ./group { Group, InvalidGroup }
 import ./options { Compare, Options, with_limit }
 import ./shape { Shape }
@@ -85,21 +86,24 @@ fn compare(options: Options, files: [cli.FileOrDash], request: Compare) -> u8 {
   }
 
   supplied = files.map(file => ("{file.text()}", read_group(file)))
-  experiments = comparison.plan(request, supplied, options.seed)
+  planned = comparison.plan(request, supplied)
   if request.csv { print_now(comparison.csv_header) }
 
   var rows = List<Row>(), is_all_certified = true
-  for experiment in experiments {
-    row = Row.measure(
-      experiment,
-      options.conditions(),
-      options.time_limit(),
-      request.trials,
-      options.seed,
-    )
+  for series in planned {
+    group = series.build_group(options.seed)
+    for margin in series.margins {
+      row = Row.measure(
+        Experiment(series.label, group, margin),
+        options.conditions(),
+        options.time_limit(),
+        request.trials,
+        options.seed,
+      )
 
-    if row.trials.any(trial => trial.outcome.verdict is none) { is_all_certified = false }
-    if request.csv { print_now(comparison.as_csv(row)) } else { rows.push(row) }
+      if row.trials.any(trial => trial.outcome.verdict is none) { is_all_certified = false }
+      if request.csv { print_now(comparison.as_csv(row)) } else { rows.push(row) }
+    }
   }
 
   if not request.csv { Console.print(comparison.as_table(rows)) }

@@ -255,12 +255,13 @@ test "compare stops each trial at --max-time, and exits with 1 if even one is cu
 test "a random graph is drawn from --seed" with scenarios {
   seed = each(1, 2)
   request = Compare { graph: [:random], nodes: [12], margin: [2], trials: 1 }
-  experiment = comparison.plan(request, [], seed)[0]
-  expect experiment.group != comparison.plan(request, [], seed + 1)[0].group
+  series = comparison.plan(request, [])[0]
+  group = series.build_group(seed)
+  expect group != series.build_group(seed + 1)
   with_tool(() => {
     listing =
       run_command("compare --graph random --nodes 12 --margin 2 --trials 1 --csv --seed {seed}")
-    row = Row.measure(experiment, defaults, 1e9, 1, seed)
+    row = Row.measure(Experiment("random", group, 2), defaults, 1e9, 1, seed)
     expect listing.stdout == "{csv_header}\n{comparison.as_csv(row)}\n"
   })
 }

@@ -10,6 +10,8 @@ pub type NodeCount = Int where 1 <= it <= max_nodes
 
 // Returns a group in which everyone abstains. Only a random graph uses `rng`.
 pub fn Shape.build(self, size: NodeCount, edit rng: random.Rng) -> Group {
+  claim result.members.size == size
+
   Group(List.filled_by(size, id => ("n{id}", 0)), @links(size, edit rng)) catch _ {
     panic("every shape is connected")
   }
