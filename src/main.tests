@@ -332,6 +332,17 @@ test "compare's trials each have their own seed, which --seed changes" with scen
 const readme: [u8] = embed "../README.md"
 const two_labs: [u8] = embed "../examples/two-labs.txt"
 
+test "the help and the README say that the crash rate applies while a node is up" with scenarios {
+  with_tool(() => {
+    help = run_command(each("--help", "run --help", "compare --help")).stdout
+    for text in [help.bytes, readme] {
+      line = text.split('\n')
+        .first_where(line => line.contains("--crash-rate") and line.contains("0.01"))
+      expect line is some(found) and found.contains("while a node is up")
+    }
+  })
+}
+
 // This also notices a change that gives an old seed a different run.
 test "the README's examples show what the commands print" with scenarios {
   command = each(
