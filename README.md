@@ -80,7 +80,7 @@ commands take these options. For a nearly perfect network, use
 | `--loss` | 0.1 | the chance that a message is lost |
 | `--duplication` | 0.05 | the chance that a message is sent twice |
 | `--delay` | 0.05 | a message's mean travel time |
-| `--crash-rate` | 0.01 | crashes per node in a unit of time |
+| `--crash-rate` | 0.01 | crashes per node in a unit of time, while a node is up |
 | `--downtime` | 2 | the mean time that a crashed node stays down |
 | `--max-time` | none | when to give up on a trial |
 | `--seed` | 1 | the same seed gives the same output |

@@ -40,7 +40,7 @@ pub data Options {
   loss: Chance = 0.1,          // the chance that a message is lost
   duplication: Chance = 0.05,  // the chance that a message is sent twice
   delay: Span = 0.05,          // a message's mean travel time
-  crash_rate: Chance = 0.01,   // crashes per node in a unit of time
+  crash_rate: Chance = 0.01,   // crashes per node in a unit of time, while a node is up
   downtime: Span = 2.0,        // the mean time that a crashed node stays down
   max_time: Span?,             // give up on a trial at this time
   command: Command,

@@ -14,7 +14,7 @@ pub data Conditions {
   loss: Chance = 0.0,         // of each copy of a message
   duplication: Chance = 0.0,  // of each message
   delay: Span = 0.05,         // a message's mean time on the wire
-  crash_rate: Chance = 0.0,   // for each node in a unit of time
+  crash_rate: Chance = 0.0,   // for each node in a unit of time, while it's up
   downtime: Span = 5.0,       // the mean time until a crashed node is back
 }
 
