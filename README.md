@@ -107,7 +107,7 @@ repeats and crashes:
 | A trial reports just the verdict that its collector certified. | [trial](src/trial.stet) |
 | The last line of a finished `run` announces the true result for the votes that it read, or else says that nothing was certified. | [main](src/main.stet), [story](src/story.stet) |
 | The votes that `compare` deals add up to the margin. Each verdict that it puts in its table or CSV is the true result for the margin beside it, or `none`. | [experiment](src/experiment.stet), [comparison](src/comparison.stet) |
-| `compare --csv` prints its header, and then nothing but the lines of the experiment that it last ran. It has printed and flushed every earlier experiment before it builds a graph or begins the next. | [main](src/main.stet) |
+| `compare --csv` prints its header, and then nothing but the lines of the experiment that it last ran. It has printed and flushed every earlier experiment before it builds a graph, begins the next or ends. | [main](src/main.stet) |
 | No standard graph is built with more than 1000000 nodes, nor a complete one with more than 4000. No experiment has more than 1000000 trials. | [main](src/main.stet) |
 | A command that's refused for its files or its margins has printed nothing, and built no standard graph. | [main](src/main.stet) |
 

@@ -71,6 +71,9 @@ fn compare(options: Options, files: [cli.FileOrDash], request: Compare) -> u8 {
 
   claim if fails { Shape.build never called }
 
+  // The last experiment isn't left out.
+  claim if succeeds and request.csv { is_csv_up_to_date() }
+
   // What's printed after an experiment is that experiment's lines.
   claim before Console.print(text) {
     if request.csv {
