@@ -12,6 +12,10 @@
 7. The same input, options and seed give the same output.
 8. A certificate is final, and every node backs it: by its weight or its leaning, or in a tie, by holding
    no weight.
+9. Whenever a comparison is stopped, its CSV so far is the beginning of what it would have printed in
+   full, and has every experiment that was finished.
+10. A command that's refused prints nothing on standard output.
+11. Every verdict in the CSV matches the sign of the margin beside it.
 
 ## Other rules that a user would notice
 - The collector only counts heads: how many nodes hold weight for each side, and how the others lean. If
@@ -45,6 +49,9 @@
 - With no `--graph`, `compare` uses every standard graph, unless it's given files and no `--nodes`.
 - A grid is as square as it can be, and doesn't wrap. A random graph is a random tree with about one more
   link for each node. It's drawn once from `--seed`, and shared by the trials.
+- An experiment is finished once its lines are written, which is straight after its last trial. A stop
+  during that write, as when a pipe's reader has stalled, can leave part of it, and part of a line.
+- A size beyond a limit is refused before any file is read.
 - Every row of a comparison uses the same trial seeds, so the rows aren't independent samples.
 - A file's name goes into the CSV as it was given, even if a spreadsheet would take it for a formula.
 - Percentiles go by nearest rank, and count unfinished trials as the slowest.

@@ -65,6 +65,7 @@ every trial as CSV:
 
 `--nodes` and `--trials` are each at most 1000000. The complete graph has at most 4000 nodes, even when it
 comes by default, so for a larger size choose the other graphs with `--graph`. Your own file has no limit.
+Near the limits, allow about 1 GB of memory for each core, since trials run side by side.
 
 The rows of a comparison share their trial seeds, so they aren't independent samples. Similar graphs can
 share a trial's luck, and a statistical test between two rows has to allow for that.
@@ -127,6 +128,8 @@ repeats and crashes:
   measured against their rates, each kind of crash does what its name says, and any message may arrive next.
 - A trial's times and counts, and the timeline's rows, agree with a plain version that looks at every
   node. The mean settling time on a complete graph agrees with its exact formula.
+- A comparison that's stopped leaves its header and its finished experiments in a file or a pipe.
+- A request beyond a limit is refused with a message that gives the limit, and one at a limit is accepted.
 - A seed repeats its run, and the two examples of output above are what the commands print.
 
 To read the rules, start with [src/node.stet](src/node.stet) and [src/collector.stet](src/collector.stet).
