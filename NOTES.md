@@ -12,10 +12,15 @@
 7. The same input, options and seed give the same output.
 8. A certificate is final, and every node backs it: by its weight or its leaning, or in a tie, by holding
    no weight.
-9. Whenever a comparison is stopped, its CSV so far is the beginning of what it would have printed in
-   full, and has every experiment that was finished.
+9. Whenever a comparison or a curve is stopped, its CSV so far is the beginning of what it would have
+   printed in full, and has every experiment that was finished.
 10. A command that's refused prints nothing on standard output.
 11. Every verdict in the CSV matches the sign of the margin beside it.
+12. Watching changes nothing. Whichever moments `curve` is asked for, each trial goes exactly as it does in
+    `compare` with the same options.
+13. In every line of `curve`, `plus_weight` minus `minus_weight` is exactly the margin, whatever was lost
+    or crashed.
+14. Every line of means counts every trial, and every node in it, once.
 
 ## Other rules that a user would notice
 - The collector only counts heads: how many nodes hold weight for each side, and how the others lean. If
@@ -46,13 +51,18 @@
 - The timeline's stances count a meeting from when the partner saves it, even if the opener hasn't heard.
 - `--margin` deals votes of +1 and -1 at random for each trial, with one 0 if the numbers need it. It
   replaces a file's votes, and can't be larger than the number of nodes.
-- With no `--graph`, `compare` uses every standard graph, unless it's given files and no `--nodes`.
+- With no `--graph`, `compare` and `curve` use every standard graph, unless given files and no `--nodes`.
 - A grid is as square as it can be, and doesn't wrap. A random graph is a random tree with about one more
   link for each node. It's drawn once from `--seed`, and shared by the trials.
 - An experiment is finished once its lines are written, which is straight after its last trial. A stop
   during that write, as when a pipe's reader has stalled, can leave part of it, and part of a line.
-- A size beyond a limit is refused before any file is read.
-- Every row of a comparison uses the same trial seeds, so the rows aren't independent samples.
+- A size beyond a limit, or a mistake in a curve's moments, is refused before any file is read.
+- Every experiment uses the same trial seeds, so a comparison's rows, or two curves, aren't independent
+  samples.
 - A file's name goes into the CSV as it was given, even if a spreadsheet would take it for a formula.
 - Percentiles go by nearest rank, and count unfinished trials as the slowest.
 - `run --seed` replays a trial in the CSV, given the same votes on the same graph and the same options.
+- A curve's moments are floating-point numbers, good to about 15 digits, and are only rounded for printing.
+  Moments that print alike still get a line each.
+- `weight_error` is worked out exactly, and rounded as the means are, halves up.
+- The limit on `--steps` times `--trials` counts their defaults, so `--trials 50001` needs fewer `--steps`.
