@@ -5,7 +5,7 @@ import unicode
 import ./census { Verdict }
 import ./experiment { Experiment, Measurement, are_verdicts_true, does_margin_fit, percentile }
 import ./group { Group, InvalidGroup }
-import ./options { Compare }
+import ./options { Selection }
 import ./shape { NodeCount, Shape }
 import ./simulation { Conditions }
 import ./story { announcement, signed, true_announcement }
@@ -86,7 +86,7 @@ pub fn Series.build_group(self, seed: Int) -> Group {
 }
 
 // Lists the user's own groups, and then the standard graphs. It fails if any margin is impossible.
-pub fn plan(request: Compare, supplied: [(Text, Group)]) -> List<Series> {
+pub fn plan(request: Selection, supplied: [(Text, Group)]) -> List<Series> {
   var planned = List<Series>()
   for (label, group) in supplied { planned.push(Series(label, :own(group), request.margin)) }
 

@@ -5,7 +5,7 @@ import system
 import ./comparison { Row }
 import ./experiment { Experiment }
 import ./group { Group, InvalidGroup }
-import ./options { Compare, Options, with_limit }
+import ./options { Options, Selection, with_limit }
 import ./shape { Shape }
 import ./story
 import ./trial { Trial }
@@ -59,24 +59,24 @@ spec fn is_csv_up_to_date() -> Bool {
     and after Console.print(_) returned _ { Stdout.flush called }
 }
 
-fn compare(options: Options, files: [cli.FileOrDash], request: Compare) -> u8 {
+fn compare(options: Options, files: [cli.FileOrDash], request: Selection, is_csv: Bool) -> u8 {
   // Slow work never keeps the CSV waiting, and a refusal never waits for a graph to be built.
   claim before Shape.build(_) {
-    if request.csv { is_csv_up_to_date() }
+    if is_csv { is_csv_up_to_date() }
   }
 
   claim before Row.measure(_) {
-    if request.csv { is_csv_up_to_date() }
+    if is_csv { is_csv_up_to_date() }
   }
 
   claim if fails { Shape.build never called }
 
   // The last experiment isn't left out.
-  claim if succeeds and request.csv { is_csv_up_to_date() }
+  claim if succeeds and is_csv { is_csv_up_to_date() }
 
   // What's printed after an experiment is that experiment's lines.
   claim before Console.print(text) {
-    if request.csv {
+    if is_csv {
       if Row.measure called {
         last Row.measure returned measured
           and last comparison.as_csv(listed) returned lines
@@ -90,7 +90,7 @@ fn compare(options: Options, files: [cli.FileOrDash], request: Compare) -> u8 {
 
   supplied = files.map(file => ("{file.text()}", read_group(file)))
   planned = comparison.plan(request, supplied)
-  if request.csv { print_now(comparison.csv_header) }
+  if is_csv { print_now(comparison.csv_header) }
 
   var rows = List<Row>(), is_all_certified = true
   for series in planned {
@@ -105,11 +105,11 @@ fn compare(options: Options, files: [cli.FileOrDash], request: Compare) -> u8 {
       )
 
       if row.trials.any(trial => trial.outcome.verdict is none) { is_all_certified = false }
-      if request.csv { print_now(comparison.as_csv(row)) } else { rows.push(row) }
+      if is_csv { print_now(comparison.as_csv(row)) } else { rows.push(row) }
     }
   }
 
-  if not request.csv { Console.print(comparison.as_table(rows)) }
+  if not is_csv { Console.print(comparison.as_table(rows)) }
   if is_all_certified { 0 } else { 1 }
 }
 
@@ -119,7 +119,7 @@ fn dispatch(options: Options) -> u8 {
 
   match options.command {
     :run(file, how) => run(options, file, how.trace)
-    :compare(files, request) => compare(options, files, request)
+    :compare(files, request, how) => compare(options, files, request, how.csv)
   }
 }
 

@@ -254,7 +254,7 @@ test "compare stops each trial at --max-time, and exits with 1 if even one is cu
 
 test "a random graph is drawn from --seed" with scenarios {
   seed = each(1, 2)
-  request = Compare { graph: [:random], nodes: [12], margin: [2], trials: 1 }
+  request = Selection { graph: [:random], nodes: [12], margin: [2], trials: 1 }
   series = comparison.plan(request, [])[0]
   group = series.build_group(seed)
   expect group != series.build_group(seed + 1)

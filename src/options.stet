@@ -6,20 +6,24 @@ import ./simulation { Chance, Conditions, Span }
 pub type Command =
   | run(file: cli.FileOrDash, Run)  // follow one vote. FILE has `vote NAME N` and `link NAME NAME`
   // compare settling times across graphs and margins
-  | compare(files: List<cli.FileOrDash>, Compare)
+  | compare(files: List<cli.FileOrDash>, Selection, Compare)
 
 pub data Run {
   trace: Bool,  // print every message and crash
 }
 
 pub data Compare {
+  csv: Bool,  // print every trial as CSV, in place of the table
+}
+
+// Which experiments to run.
+pub data Selection {
   graph: List<Shape>,  // a standard graph (all of them, if there are no files)
   // a size for the standard graphs (36 by default, and at most 4000 for complete)
   nodes: List<NodeCount>,
   // deal out votes of +1 and -1 with this total (by default 0, 1, 2 and 8, or a file's own votes)
   margin: List<Int>,
   trials: TrialCount = 25,  // how many runs of each
-  csv: Bool = false,        // print every trial as CSV, in place of the table
 }
   where does_complete_fit(graph, nodes),
     "the complete graph has at most 4000 nodes. Use --graph to choose others"
@@ -49,7 +53,8 @@ pub data Options {
 pub Options is cli.Cli { command as "COMMAND" }
 pub Command is cli.Cli
 pub Run is cli.Cli
-pub Compare is cli.Cli { graph as "--graph" }
+pub Compare is cli.Cli
+pub Selection is cli.Cli { graph as "--graph" }
 
 // cli only says "out of range" of a number that needs more than 64 bits, so this gives the limit.
 pub fn with_limit(take error: cli.Error) -> cli.Error {
