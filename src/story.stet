@@ -71,9 +71,9 @@ fn Layout.heading(self) -> Text {
 fn Layout.row(self, trial: Trial) -> Text {
   @line(
     trial.simulation.time.to_fixed(1),
-    Stance.all.map(stance => "{trial.census.count(stance)}"),
+    Stance.all.map(stance => "{trial.tally.census.count(stance)}"),
     [signed(trial.weight_held()), signed(trial.weight_in_transit())],
-    trial.stances.first_items(strip_width).map(stance => stance.symbol).join(""),
+    trial.tally.votes.first_items(strip_width).map(vote => vote.stance().symbol).join(""),
   )
 }
 

@@ -1,10 +1,10 @@
 // One simulation, measured from outside. Unlike the collector, a trial sees every node at once, and
 // nothing that it sees goes back to the nodes.
-import ./census { Census, Verdict }
+import ./census { Verdict }
 import ./group { Group }
 import ./network { true_verdict, votes_due_add_up }
 import ./simulation { Conditions, Event, Simulation }
-import ./vote { Stance }
+import ./tally { Tally }
 
 pub data Outcome {
   verdict: Verdict? = none,
@@ -19,9 +19,8 @@ pub data Outcome {
 
 pub type Trial {
   pub readonly simulation: Simulation,
-  // These go by the votes that are due, so a meeting changes both of its nodes at the same moment.
-  pub readonly stances: List<Stance>,
-  pub readonly census: Census,
+  // This goes by the votes that are due, so a meeting changes both of its nodes at the same moment.
+  pub readonly tally: Tally,
   pub readonly outcome: Outcome = Outcome {},
 }
   // It reports the collector's verdict, which is the true one for the group's votes.
@@ -33,8 +32,8 @@ pub fn Trial.new(group: Group, conditions: Conditions, seed: i128) -> Trial {
   claim result.simulation.group == group
 
   simulation = Simulation(group, conditions, seed)
-  stances = simulation.network.nodes.map(node => node.vote.stance())
-  var trial = Trial { simulation, census: Census.of(stances), stances }
+  tally = Tally(simulation.network.nodes.map(node => node.vote))
+  var trial = Trial { simulation, tally }
   trial.note_milestones()
   trial
 }
@@ -46,7 +45,12 @@ pub fn Trial.run_until(edit self, limit: F64, watch: fn(F64, Event)) {
     @outcome.verdict = @simulation.network.collector.verdict
     for at in 0..@simulation.events.size {
       event = @simulation.events[at]
-      @note(event)
+      @outcome.note(event)
+      if event is :delivered(:offer(offer)) {
+        @tally.set(offer.from, @simulation.network.vote_due(offer.from))
+        @tally.set(offer.to, @simulation.network.vote_due(offer.to))
+      }
+
       watch(@simulation.time, event)
     }
 
@@ -54,25 +58,26 @@ pub fn Trial.run_until(edit self, limit: F64, watch: fn(F64, Event)) {
   }
 }
 
-fn Trial.note(edit self, event: Event) {
+fn Outcome.note(edit self, event: Event) {
   match event {
-    :sent(_) => @outcome.sent += 1
-    :duplicated(_) => @outcome.duplicated += 1
-    :lost(_) => @outcome.lost += 1
-    :crashed(_, _) => @outcome.crashes += 1
-    :delivered(:offer(offer)) => for id in [offer.from, offer.to] {
-      stance = @simulation.network.vote_due(id).stance()
-      @census.move(@stances[id], stance)
-      @stances[id] = stance
-    }
+    :sent(_) => @sent += 1
+    :duplicated(_) => @duplicated += 1
+    :lost(_) => @lost += 1
+    :crashed(_, _) => @crashes += 1
     :delivered(_) | :restarted(_) => {}
   }
 }
 
 fn Trial.note_milestones(edit self) {
   now = @simulation.time
-  if @outcome.canceled_at is none and not @census.is_contested() { @outcome.canceled_at = now }
-  if @outcome.settled_at is none and @census.verdict() is not none { @outcome.settled_at = now }
+  if @outcome.canceled_at is none and not @tally.census.is_contested() {
+    @outcome.canceled_at = now
+  }
+
+  if @outcome.settled_at is none and @tally.census.verdict() is not none {
+    @outcome.settled_at = now
+  }
+
   if @outcome.verdict is not none { @outcome.certified_at = now }
 }
 

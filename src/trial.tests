@@ -1,3 +1,4 @@
+import ./census { Census }
 import ./samples { line_of, stormy }
 import ./vote { Side }
 
@@ -17,7 +18,7 @@ test "a trial that runs out of time has no verdict" {
   expect trial.outcome is Outcome { verdict: none, settled_at: none, certified_at: none, .. }
 }
 
-test "the running census is true, and once settled a group stays settled" (
+test "the running tally is true, and once settled a group stays settled" (
   votes: [Int; 4],
   seed: Int,
 ) {
@@ -25,8 +26,12 @@ test "the running census is true, and once settled a group stays settled" (
   var trial = Trial(group, stormy, seed)
   while trial.outcome.verdict is none {
     trial.run_until(trial.simulation.time + 0.2, (_, _) => {})
-    census = Census.of(List.filled_by(4, id => trial.simulation.network.vote_due(id).stance()))
-    expect trial.census == census
+    due = List.filled_by(4, id => trial.simulation.network.vote_due(id))
+    census = Census.of(due.map(vote => vote.stance()))
+    expect trial.tally.census == census
+    weights = due.map(vote => i128(vote.weight))
+    expect trial.tally.plus_weight == weights.filter(weight => weight > 0).sum()
+    expect trial.tally.minus_weight == -weights.filter(weight => weight < 0).sum()
     expect (trial.outcome.canceled_at is none) == census.is_contested()
     expect (trial.outcome.settled_at is none) == (census.verdict() is none)
     expect trial.weight_held() + trial.weight_in_transit() == group.total()
