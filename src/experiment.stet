@@ -5,12 +5,15 @@ import ./group { Group, have_same_contacts }
 import ./network { true_verdict }
 import ./shape { votes_with_margin }
 import ./simulation { Conditions }
-import ./trial { Outcome, Trial }
+import ./trial { Outcome, Snapshot, Trial }
 
 // With a margin, each trial deals out new votes. Without one, it uses the group's own.
 pub type Experiment { pub readonly label: Text, pub readonly group: read Group, margin: Int? }
 
 pub data Measurement { seed: Int, outcome: Outcome }
+
+// One trial, with a snapshot for each moment.
+pub data History { seed: Int, snapshots: List<Snapshot> }
 
 pub spec fn are_verdicts_true(trials: [Measurement], total: Int) -> Bool {
   every each in trials {
@@ -34,6 +37,11 @@ pub fn Experiment.total(self) -> i128 {
 }
 
 // The trials' seeds are drawn, and not counted up, so that nearby seeds share no trials.
+fn trial_seeds(trials: Size, seed: Int) -> List<Int> {
+  var rng = random.new(seed)
+  List.filled_by(trials, _ => rng.below(1 << 48))  // A spreadsheet keeps 15 digits.
+}
+
 pub fn Experiment.measure(
   self,
   conditions: Conditions,
@@ -43,9 +51,7 @@ pub fn Experiment.measure(
 ) -> List<Measurement> {
   claim result.size == trials and are_verdicts_true(result, @total())
 
-  var rng = random.new(seed)
-  seeds = List.filled_by(trials, _ => rng.below(1 << 48))  // A spreadsheet keeps 15 digits.
-  parallel.map(seeds, trial_seed => @run_trial(conditions, limit, trial_seed))
+  parallel.map(trial_seeds(trials, seed), trial_seed => @run_trial(conditions, limit, trial_seed))
 }
 
 fn Experiment.run_trial(self, conditions: Conditions, limit: F64, seed: Int) -> Measurement {
@@ -58,6 +64,26 @@ fn Experiment.run_trial(self, conditions: Conditions, limit: F64, seed: Int) -> 
   var trial = Trial(group, conditions, seed)
   trial.run_until(limit, (_, _) => {})
   Measurement { seed, outcome: trial.outcome }
+}
+
+// Runs the same trials as `measure`, as far as the last moment.
+pub fn Experiment.watch(
+  self,
+  conditions: Conditions,
+  moments: [F64],
+  trials: Size,
+  seed: Int,
+) -> List<History> {
+  parallel.map(
+    trial_seeds(trials, seed),
+    trial_seed => @watch_trial(conditions, moments, trial_seed),
+  )
+}
+
+fn Experiment.watch_trial(self, conditions: Conditions, moments: [F64], seed: Int) -> History {
+  group = @deal(seed)
+  var trial = Trial(group, conditions, seed)
+  History { seed, snapshots: trial.run_through(moments) }
 }
 
 fn Experiment.deal(self, seed: Int) -> Group {

@@ -24,6 +24,25 @@ test "on a perfect network, a tie on a complete graph takes as long as theory sa
   expect 6.29 < mean < 6.89
 }
 
+test "watching runs the trials that measuring does" {
+  group = group_of(:ring, 6)
+  experiment = Experiment("ring", group, each(0, 1, -2))
+  moments = List.filled_by(401, at => F64(at) / 2.0)
+  measured = experiment.measure(stormy, 200.0, 8, 5)
+  watched = experiment.watch(stormy, moments, 8, 5)
+  expect watched.map(trial => trial.seed) == measured.map(trial => trial.seed)
+  expect measured.any(trial => trial.outcome.verdict is not none)
+  for at, trial in watched {
+    outcome = measured[at].outcome
+    expect trial.snapshots.map(snapshot => (snapshot.is_settled, snapshot.is_certified))
+      == moments.map(
+        moment => (is_by(outcome.settled_at, moment), is_by(outcome.certified_at, moment))
+      )
+  }
+}
+
+fn is_by(time: F64?, moment: F64) -> Bool { time is some(at) and at <= moment }
+
 test "each trial deals the same votes to different nodes" {
   group = group_of(:ring, 20)
   experiment = Experiment("ring", group, 2)

@@ -1,6 +1,6 @@
 // One simulation, measured from outside. Unlike the collector, a trial sees every node at once, and
 // nothing that it sees goes back to the nodes.
-import ./census { Verdict }
+import ./census { Census, Verdict }
 import ./group { Group }
 import ./network { true_verdict, votes_due_add_up }
 import ./simulation { Conditions, Event, Simulation }
@@ -15,6 +15,15 @@ pub data Outcome {
   duplicated: Int = 0,
   lost: Int = 0,
   crashes: Int = 0,
+}
+
+// How a trial stood at one moment.
+pub data Snapshot {
+  census: Census,
+  plus_weight: i128,
+  minus_weight: i128,
+  is_settled: Bool,
+  is_certified: Bool,
 }
 
 pub type Trial {
@@ -55,6 +64,29 @@ pub fn Trial.run_until(edit self, limit: F64, watch: fn(F64, Event)) {
     }
 
     @note_milestones()
+  }
+}
+
+// Runs to each moment in turn, and returns how it stood at each. Once it's certified, it stays as
+// it was then.
+pub fn Trial.run_through(edit self, moments: [F64]) -> List<Snapshot> {
+  var snapshots = List<Snapshot>()
+  snapshots.reserve(moments.size)
+  for moment in moments {
+    @run_until(moment, (_, _) => {})
+    snapshots.push(@snapshot())
+  }
+
+  snapshots
+}
+
+fn Trial.snapshot(self) -> Snapshot {
+  Snapshot {
+    census: @tally.census,
+    plus_weight: @tally.plus_weight,
+    minus_weight: @tally.minus_weight,
+    is_settled: @outcome.settled_at is not none,
+    is_certified: @outcome.verdict is not none,
   }
 }
 

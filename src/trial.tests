@@ -1,4 +1,3 @@
-import ./census { Census }
 import ./samples { line_of, stormy }
 import ./vote { Side }
 
@@ -80,4 +79,58 @@ test "a trial's times and counts are those of their definitions" (
   var trial = Trial(group, stormy, seed)
   trial.run_until(F64.infinity(), (_, _) => {})
   expect trial.outcome == plain_outcome(group, seed)
+}
+
+// Hundredths of a unit of time. Most of these trials are certified well before the largest.
+type Ticks = Int where 0 <= it <= 30_000
+
+fn in_order(ticks: [Ticks]) -> List<F64> { ticks.sorted().map(tick => F64(tick) / 100.0) }
+
+test "watching changes nothing" (votes: [SmallVote; 5], seed: Int, ticks: List<Ticks>, end: Ticks) {
+  group = line_of(votes.map(vote => Int(vote)))
+  moments = in_order(ticks + [end])
+  var watched = Trial(group, stormy, seed), alone = Trial(group, stormy, seed)
+  _ = watched.run_through(moments)
+  alone.run_until(moments[moments.size - 1], (_, _) => {})
+  expect watched.outcome == alone.outcome and watched.simulation.time == alone.simulation.time
+  expect watched.simulation.network.nodes == alone.simulation.network.nodes
+  expect watched.simulation.network.wire == alone.simulation.network.wire
+}
+
+// Runs a new simulation straight to one moment, and looks at every node.
+fn plain_snapshot(group: Group, seed: Int, moment: F64) -> Snapshot {
+  var simulation = Simulation(group, stormy, seed)
+  while simulation.step(moment) {}
+  votes = List.filled_by(group.members.size, id => simulation.network.vote_due(id))
+  weights = votes.map(vote => i128(vote.weight))
+  outcome = plain_outcome(group, seed)
+  Snapshot {
+    census: Census.of(votes.map(vote => vote.stance())),
+    plus_weight: weights.filter(weight => weight > 0).sum(),
+    minus_weight: -weights.filter(weight => weight < 0).sum(),
+    is_settled: outcome.settled_at is some(settled) and settled <= moment,
+    is_certified: outcome.certified_at is some(certified) and certified <= moment,
+  }
+}
+
+test "each snapshot shows the nodes as they were at its moment" (
+  votes: [SmallVote; 4],
+  seed: Int,
+  ticks: [Ticks; 4],
+) {
+  group = line_of(votes.map(vote => Int(vote)))
+  moments = in_order(ticks)
+  var trial = Trial(group, stormy, seed)
+  expect trial.run_through(moments) == moments.map(moment => plain_snapshot(group, seed, moment))
+}
+
+test "a trial counts as settled or certified from that very moment" {
+  group = line_of([2, 0, -1])
+  Outcome { settled_at: some(settled), certified_at: some(certified), .. } =
+    plain_outcome(group, 1) else panic("it runs to its end")
+  var trial = Trial(group, stormy, 1)
+  snapshots = trial.run_through([settled - 1e-9, settled, certified - 1e-9, certified, 1e100])
+  expect snapshots.map(snapshot => snapshot.is_settled) == [false, true, true, true, true]
+  expect snapshots.map(snapshot => snapshot.is_certified) == [false, false, false, true, true]
+  expect snapshots[4] == snapshots[3]
 }
