@@ -1,0 +1,44 @@
+// Means and standard errors, to four decimals. They're worked out in whole numbers, because a
+// float would lose the last digits of a large vote, and with them any small spread.
+import big { Integer }
+
+const units_in_one = 10_000
+
+// A number with four decimals, as a count of ten-thousandths.
+pub data Rounded { units: i128 } where units >= 0
+
+pub Rounded is Shown {
+  fn text(self) -> Text {
+    "{@units / units_in_one}.{Int(@units % units_in_one).zero_pad(4)}"
+  }
+}
+
+// Halves round up.
+pub fn mean(values: [i128]) -> Rounded {
+  require not values.is_empty()
+
+  Rounded { units: (values.sum() * units_in_one).div_round(values.size, :half_up) else never }
+}
+
+// The sample standard deviation over the square root of n, or none for one value. Halves round up.
+pub fn standard_error(values: [i128]) -> Rounded? {
+  n = values.size
+  if n < 2 { return none }
+
+  var squares = Integer.from_int(0)
+  for value in values { squares = squares.add(square(value)) }
+
+  // The error's square is spread / (n² (n - 1)). Rounding it takes the whole part of twice the
+  // error.
+  spread = squares.mul_int(n).sub(square(values.sum()))
+  scaled = spread.mul_int(4 * units_in_one * units_in_one)
+  division = scaled.div_rem_floor(square(n).mul_int(n - 1)) else panic("n is at least 2")
+  twice = division.quotient.magnitude.sqrt().to_integer().to_i128()
+    else panic("the error is no larger than the values")
+  Rounded { units: (twice + 1) / 2 }
+}
+
+fn square(value: i128) -> Integer {
+  wide = Integer.from_i128(value)
+  wide.mul(wide)
+}
