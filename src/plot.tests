@@ -1,0 +1,51 @@
+import ./census { Census }
+
+// Its strip is as in the timeline of `run`, and its margin is -2.
+fn shown(
+  strip: Str,
+  plus_weight: Int,
+  is_settled: Bool = false,
+  is_certified: Bool = false,
+) -> Snapshot {
+  stances = Stance.all.flat_map(stance => List.filled(strip.count(stance.symbol), stance))
+  Snapshot {
+    census: Census.of(stances),
+    plus_weight,
+    minus_weight: plus_weight + 2,
+    is_settled,
+    is_certified,
+  }
+}
+
+fn plot_of(trials: [History]) -> Plot {
+  Plot { label: "a,b", nodes: 10, margin: -2, moments: [0.5, 7.0], trials }
+}
+
+fn three_trials() -> List<History> {
+  [
+    History { seed: 11, snapshots: [shown("+pp...mmm-", 6), shown("mmmmmmmm--", 0, true, true)] },
+    History { seed: 12, snapshots: [shown("++p...mmm-", 8), shown("mmmmmmmmm-", 0, true)] },
+    History { seed: 13, snapshots: [shown("++pp..mmm-", 9), shown("+p.mmmm---", 1)] },
+  ]
+}
+
+test "a line of means counts every trial, whether or not it's over" {
+  expect plot_of(three_trials()).as_csv(false).lines() == [
+    `"a,b",10,-2,0.5000,1.6667,1.6667,2.6667,3.0000,1.0000,7.6667,9.6667,0.8819,0,0`,
+    `"a,b",10,-2,7.0000,0.3333,0.3333,0.3333,7.0000,2.0000,0.3333,2.3333,0.3333,2,1`,
+  ]
+}
+
+test "one trial has no weight_error" {
+  expect plot_of(three_trials()[..1]).as_csv(false).lines()[0]
+    == `"a,b",10,-2,0.5000,1.0000,2.0000,3.0000,3.0000,1.0000,6.0000,8.0000,,0,0`
+}
+
+test "single trials go by trial, and then by time" {
+  expect plot_of(three_trials()[..2]).as_csv(true).lines() == [
+    `"a,b",10,-2,11,0.5000,1,2,3,3,1,6,8,0,0`,
+    `"a,b",10,-2,11,7.0000,0,0,0,8,2,0,2,1,1`,
+    `"a,b",10,-2,12,0.5000,2,1,3,3,1,8,10,0,0`,
+    `"a,b",10,-2,12,7.0000,0,0,0,9,1,0,2,1,0`,
+  ]
+}
