@@ -1,4 +1,5 @@
-// Chooses the experiments that `compare` runs, and sets their results side by side.
+// Chooses the experiments that `compare` and `curve` run, and sets `compare`'s results side by
+// side.
 import csv
 import random
 import unicode

@@ -1,11 +1,13 @@
-// Exits with 0 if all went well, 1 if a trial ran out of time, and 2 for a mistake in the input.
+// Exits with 0 if all went well, 1 if a trial of `run` or `compare` ran out of time, and 2 for a
+// mistake in the input.
 import cli
 import io
 import system
 import ./comparison { Row }
 import ./experiment { Experiment }
 import ./group { Group, InvalidGroup }
-import ./options { Options, Selection, with_limit }
+import ./options { Curve, Options, Selection, with_limit }
+import ./plot { Plot }
 import ./shape { Shape }
 import ./story
 import ./trial { Trial }
@@ -113,6 +115,30 @@ fn compare(options: Options, files: [cli.FileOrDash], request: Selection, is_csv
   if is_all_certified { 0 } else { 1 }
 }
 
+fn curve(options: Options, files: [cli.FileOrDash], request: Selection, how: Curve) -> u8 {
+  supplied = files.map(file => ("{file.text()}", read_group(file)))
+  planned = comparison.plan(request, supplied)
+  moments = how.moments(options.time_limit())
+  print_now(plot.header(how.each))
+
+  for series in planned {
+    group = series.build_group(options.seed)
+    for margin in series.margins {
+      measured = Plot.measure(
+        Experiment(series.label, group, margin),
+        options.conditions(),
+        moments,
+        request.trials,
+        options.seed,
+      )
+
+      print_now(measured.as_csv(how.each))
+    }
+  }
+
+  0
+}
+
 fn dispatch(options: Options) -> u8 {
   // A command that's refused prints nothing.
   claim if fails { Console.print never called }
@@ -120,6 +146,7 @@ fn dispatch(options: Options) -> u8 {
   match options.command {
     :run(file, how) => run(options, file, how.trace)
     :compare(files, request, how) => compare(options, files, request, how.csv)
+    :curve(files, request, how) => curve(options, files, request, how)
   }
 }
 

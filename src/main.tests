@@ -329,6 +329,165 @@ test "compare's trials each have their own seed, which --seed changes" with scen
   })
 }
 
+const means_header = "graph,nodes,margin,time,plus,lean_plus,undecided,lean_minus,minus,plus_weight,minus_weight,weight_error,settled,certified"
+
+const each_header = "graph,nodes,margin,seed,time,plus,lean_plus,undecided,lean_minus,minus,plus_weight,minus_weight,settled,certified"
+
+fn plotted(header: Str, lines: [Str]) -> CommandResult {
+  CommandResult { exit_code: 0, stdout: "{header}\n{lines.join("\n")}\n" }
+}
+
+test "curve prints the means at evenly spaced moments" with scenarios {
+  with_tool(() => {
+    write_file(
+      "labs.txt",
+      """
+        vote ann 9
+        vote bo 4
+        vote cy -1
+        vote di -3
+        vote ed -3
+        vote flo -5
+        link ann bo
+        link bo cy
+        link cy ann
+        link cy di
+        link di ed
+        link ed flo
+        link flo di
+        """,
+    )
+    command = "curve labs.txt --trials 3 --max-time 32 --steps 4"
+    expect run_command(command) == plotted(means_header, [
+      "labs.txt,6,1,0.0000,2.0000,0.0000,0.0000,0.0000,4.0000,13.0000,12.0000,0.0000,0,0",
+      "labs.txt,6,1,8.0000,3.0000,0.0000,0.6667,0.0000,2.3333,7.6667,6.6667,0.8819,0,0",
+      "labs.txt,6,1,16.0000,2.6667,0.0000,0.0000,1.3333,2.0000,3.3333,2.3333,0.3333,0,0",
+      "labs.txt,6,1,24.0000,1.0000,2.6667,0.3333,2.0000,0.0000,1.0000,0.0000,0.0000,1,0",
+      "labs.txt,6,1,32.0000,1.0000,3.0000,0.0000,2.0000,0.0000,1.0000,0.0000,0.0000,1,1",
+    ])
+  })
+}
+
+test "curve --each prints every trial, and keeps a certified one as it stood" with scenarios {
+  with_tool(() => {
+    write_file("row.txt", "vote a -1\nvote b 5\nvote c 0\nvote d 0\nlink a b\nlink b c\nlink c d\n")
+    command = "curve row.txt --trials 2 --from 2 --max-time 32 --steps 3 --each"
+    expect run_command(command) == plotted(each_header, [
+      "row.txt,4,4,197854906617799,2.0000,3,1,0,0,0,4,0,1,0",
+      "row.txt,4,4,197854906617799,12.0000,3,1,0,0,0,4,0,1,1",
+      "row.txt,4,4,197854906617799,22.0000,3,1,0,0,0,4,0,1,1",
+      "row.txt,4,4,197854906617799,32.0000,3,1,0,0,0,4,0,1,1",
+      "row.txt,4,4,146489885476662,2.0000,2,0,2,0,0,4,0,0,0",
+      "row.txt,4,4,146489885476662,12.0000,3,1,0,0,0,4,0,1,0",
+      "row.txt,4,4,146489885476662,22.0000,3,1,0,0,0,4,0,1,1",
+      "row.txt,4,4,146489885476662,32.0000,3,1,0,0,0,4,0,1,1",
+    ])
+  })
+}
+
+test "curve --log spaces the moments by a ratio, for each experiment in turn" with scenarios {
+  with_tool(() => {
+    command = "curve --graph ring --nodes 7 --margin 1 --margin -2 --trials 3 --max-time 100 --steps 4 --log --crash-rate 0 --loss 0.2"
+    expect run_command(command) == plotted(means_header, [
+      "ring,7,1,1.0000,3.0000,0.3333,1.6667,0.0000,2.0000,3.0000,2.0000,0.5774,0,0",
+      "ring,7,1,3.1623,2.3333,0.3333,2.6667,0.3333,1.3333,2.3333,1.3333,0.3333,0,0",
+      "ring,7,1,10.0000,1.3333,2.6667,2.3333,0.3333,0.3333,1.3333,0.3333,0.3333,0,0",
+      "ring,7,1,31.6228,1.0000,3.6667,1.3333,1.0000,0.0000,1.0000,0.0000,0.0000,0,0",
+      "ring,7,1,100.0000,1.0000,6.0000,0.0000,0.0000,0.0000,1.0000,0.0000,0.0000,3,3",
+      "ring,7,-2,1.0000,1.0000,0.3333,2.3333,0.3333,3.0000,1.0000,3.0000,0.0000,0,0",
+      "ring,7,-2,3.1623,0.6667,0.3333,2.6667,0.6667,2.6667,0.6667,2.6667,0.3333,0,0",
+      "ring,7,-2,10.0000,0.0000,0.3333,1.3333,3.3333,2.0000,0.0000,2.0000,0.0000,0,0",
+      "ring,7,-2,31.6228,0.0000,0.0000,0.0000,5.0000,2.0000,0.0000,2.0000,0.0000,3,3",
+      "ring,7,-2,100.0000,0.0000,0.0000,0.0000,5.0000,2.0000,0.0000,2.0000,0.0000,3,3",
+    ])
+  })
+}
+
+test "curve is exact for the largest votes" with scenarios {
+  with_tool(() => {
+    write_file(
+      "big.txt",
+      "vote a 9223372036854775807\nvote b 9223372036854775807\nvote c -9223372036854775808\nlink a b\nlink b c\n",
+    )
+    command = "curve big.txt --trials 3 --max-time 1000 --steps 1"
+    expect run_command(command) == plotted(means_header, [
+      "big.txt,3,9223372036854775806,0.0000,2.0000,0.0000,0.0000,0.0000,1.0000,18446744073709551614.0000,9223372036854775808.0000,0.0000,0,0",
+      "big.txt,3,9223372036854775806,1000.0000,3.0000,0.0000,0.0000,0.0000,0.0000,9223372036854775806.0000,0.0000,0.0000,3,3",
+    ])
+  })
+}
+
+test "curve takes 20 steps by default, and one trial has no weight_error" with scenarios {
+  with_tool(() => {
+    write_file("tie.txt", "vote a 2\nvote b 0\nvote c -2\nlink a b\nlink b c\n")
+    command = "curve tie.txt --trials 1 --max-time 10"
+    expect run_command(command) == plotted(means_header, [
+      "tie.txt,3,0,0.0000,1.0000,0.0000,1.0000,0.0000,1.0000,2.0000,2.0000,,0,0",
+      "tie.txt,3,0,0.5000,1.0000,0.0000,0.0000,0.0000,2.0000,2.0000,2.0000,,0,0",
+      "tie.txt,3,0,1.0000,1.0000,1.0000,0.0000,0.0000,1.0000,1.0000,1.0000,,0,0",
+      "tie.txt,3,0,1.5000,1.0000,1.0000,0.0000,0.0000,1.0000,1.0000,1.0000,,0,0",
+      "tie.txt,3,0,2.0000,1.0000,1.0000,0.0000,0.0000,1.0000,1.0000,1.0000,,0,0",
+      "tie.txt,3,0,2.5000,1.0000,1.0000,0.0000,0.0000,1.0000,1.0000,1.0000,,0,0",
+      "tie.txt,3,0,3.0000,1.0000,1.0000,0.0000,0.0000,1.0000,1.0000,1.0000,,0,0",
+      "tie.txt,3,0,3.5000,1.0000,1.0000,0.0000,0.0000,1.0000,1.0000,1.0000,,0,0",
+      "tie.txt,3,0,4.0000,1.0000,1.0000,0.0000,0.0000,1.0000,1.0000,1.0000,,0,0",
+      "tie.txt,3,0,4.5000,1.0000,0.0000,0.0000,1.0000,1.0000,1.0000,1.0000,,0,0",
+      "tie.txt,3,0,5.0000,0.0000,0.0000,2.0000,1.0000,0.0000,0.0000,0.0000,,1,0",
+      "tie.txt,3,0,5.5000,0.0000,0.0000,2.0000,1.0000,0.0000,0.0000,0.0000,,1,0",
+      "tie.txt,3,0,6.0000,0.0000,0.0000,2.0000,1.0000,0.0000,0.0000,0.0000,,1,0",
+      "tie.txt,3,0,6.5000,0.0000,0.0000,2.0000,1.0000,0.0000,0.0000,0.0000,,1,0",
+      "tie.txt,3,0,7.0000,0.0000,0.0000,2.0000,1.0000,0.0000,0.0000,0.0000,,1,0",
+      "tie.txt,3,0,7.5000,0.0000,0.0000,2.0000,1.0000,0.0000,0.0000,0.0000,,1,0",
+      "tie.txt,3,0,8.0000,0.0000,0.0000,2.0000,1.0000,0.0000,0.0000,0.0000,,1,0",
+      "tie.txt,3,0,8.5000,0.0000,0.0000,2.0000,1.0000,0.0000,0.0000,0.0000,,1,0",
+      "tie.txt,3,0,9.0000,0.0000,0.0000,2.0000,1.0000,0.0000,0.0000,0.0000,,1,1",
+      "tie.txt,3,0,9.5000,0.0000,0.0000,2.0000,1.0000,0.0000,0.0000,0.0000,,1,1",
+      "tie.txt,3,0,10.0000,0.0000,0.0000,2.0000,1.0000,0.0000,0.0000,0.0000,,1,1",
+    ])
+  })
+}
+
+test "a mistake in a curve's moments is refused before any file is read, with its limit"
+    with scenarios {
+  (request, words) = each(
+    ("", "--max-time 1e-100 1e100"),
+    ("--max-time 0", "--max-time 1e-100 1e100"),
+    ("--max-time 1 --log", "--from --max-time"),
+    ("--max-time 5 --from 5", "--from --max-time"),
+    ("--max-time 5 --from 1e300 --log", "--from --max-time"),
+    ("--max-time 5 --from -1e-300", "--from negative 0"),
+    ("--max-time 5 --from 0 --log", "--from 1e-100"),
+    ("--max-time 5 --from -1 --log", "--from 1e-100"),
+    ("--max-time 5 --from 9e-101 --log", "--from 1e-100"),
+    ("--max-time 5 --from nan", "--from number"),
+    ("--max-time 5 --steps 0", "--steps 1 1000000"),
+    ("--max-time 5 --steps 1000001 --trials 1", "--steps 1000000"),
+    ("--max-time 5 --steps 99999999999999999999", "--steps 1000000"),
+    ("--max-time 10 --trials 1001 --steps 1000", "--steps --trials 1000000"),
+    ("--max-time 5 --steps 40001", "--steps --trials 1000000"),
+    ("--max-time 5 --trials 50001", "--steps --trials 1000000"),
+    ("--max-time 5 --csv", "--csv"),
+  )
+  with_tool(() => {
+    answer = run_command("curve {each("--graph ring --nodes 4", "missing")} {request}")
+    expect answer.exit_code == 2 and answer.stdout == ""
+    said = answer.stderr.words().map(word => word.trim_chars(punctuation))
+    expect words.words().all(word => said.has(word))
+  })
+}
+
+const punctuation = ascii_set(`,.:"`)
+
+test "--from may be at its limits" with scenarios {
+  request = each("--from 0", "--from -0", "--from 1e-100 --log")
+  with_tool(() => {
+    expect run_command("curve pair --trials 1 --steps 1 {no_time} {request}") == plotted(
+      means_header,
+      List.filled(2, "pair,2,5,0.0000,1.0000,0.0000,0.0000,0.0000,1.0000,7.0000,2.0000,,0,0"),
+    )
+  })
+}
+
 const readme: [u8] = embed "../README.md"
 const two_labs: [u8] = embed "../examples/two-labs.txt"
 
