@@ -488,6 +488,90 @@ test "--from may be at its limits" with scenarios {
   })
 }
 
+// The lines below the header, as cells.
+fn cells_of(command: Str) -> List<List<Text>> {
+  lines = run_command(command).stdout.lines().map(line => "{line}")
+  expect lines.size > 1
+  lines[1..].map(line => line.split(',').map(cell => "{cell}"))
+}
+
+fn number_in(cell: Str) -> F64 { cell.to_float() else panic("the cell has a number") }
+
+test "curve runs compare's trials in compare's order, whatever the moments" with scenarios {
+  (option, _) = each_network_option()
+  spacing = each("", "--log --from 0.3")
+  with_tool(() => {
+    request = "chain --graph random --nodes 5 --trials 2 --max-time 40 --seed 7 {option}"
+    trials = cells_of("compare {request} --csv")
+    lines = cells_of("curve {request} --each --steps 40 {spacing}")
+    expect lines.size == 41 * trials.size
+    for at, line in lines {
+      trial = trials[at / 41]
+      expect line[..4] == trial[..4]
+      for (flag, time) in [(line[12], trial[6]), (line[13], trial[7])] {
+        expect flag == if time != "" and number_in(time) <= number_in(line[4]) { "1" } else { "0" }
+      }
+    }
+  })
+}
+
+test "curve counts the nodes that the timeline of run shows" with scenarios {
+  (option, _) = each_network_option()
+  with_tool(() => {
+    lines = cells_of("curve chain --trials 1 --each --max-time 64 --steps 64 {option}")
+    timeline = run_command("run chain --seed {lines[0][3]} --max-time 64 {option}").stdout.lines()
+    for at, time in [0, 1, 2, 4, 8, 16, 32, 64] {
+      expect timeline[4 + at].words().list()[1..6].join(" ") == lines[time][5..10].join(" ")
+    }
+  })
+}
+
+// Eight trials have means that four decimals, and floats, hold exactly.
+test "through heavy faults, the means are those of the single trials, and keep the margin"
+    with scenarios {
+  with_tool(() => {
+    command = "curve --nodes 7 --margin -3 --margin 0 --trials 8 --max-time 200 --steps 9 --log"
+      + " --loss 0.3 --duplication 0.5 --crash-rate 0.3 --delay 0.5"
+    singles = cells_of("{command} --each")
+    means = cells_of(command)
+    expect means.size == 6 * 2 * 10 and singles.size == 8 * means.size
+    for line in means {
+      trials = singles.filter(single => single[..3] == line[..3] and single[4] == line[3])
+      totals = List.filled_by(9, column => trials.sum(trial => number_in(trial[5 + column])))
+      values = line[4..].map(cell => number_in(cell))
+      expect values[..7] == totals[..7].map(total => total / 8.0) and values[8..] == totals[7..]
+      expect values[..5].sum() == 7.0 and values[5] - values[6] == number_in(line[2])
+    }
+  })
+}
+
+test "curve refuses what compare refuses, in the same words" with scenarios {
+  request = each(
+    "--nodes 4001",
+    "--graph ring --nodes 1000001",
+    "--graph ring --nodes 99999999999999999999",
+    "--trials 0",
+    "--trials 1000001",
+    "--graph ring --nodes 4 --nodes 2 --margin 3",
+    "chain pair --margin -3",
+    "pair missing",
+    "pair --loss 1",
+  )
+  with_tool(() => {
+    answer = run_command("curve {request} {no_time}")
+    expect answer.exit_code == 2 and answer.stdout == ""
+    expect answer == run_command("compare {request} {no_time}")
+  })
+}
+
+test "curve has compare's default experiments and trials" with scenarios {
+  with_tool(() => {
+    lines = cells_of("curve {no_time} --steps 1 --each")
+    expect lines.chunks(2).map(trial => trial[0][..4].join(","))
+      == cells_of("compare {no_time} --csv").map(trial => trial[..4].join(","))
+  })
+}
+
 const readme: [u8] = embed "../README.md"
 const two_labs: [u8] = embed "../examples/two-labs.txt"
 
