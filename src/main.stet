@@ -42,6 +42,8 @@ fn run(options: Options, file: cli.FileOrDash, is_traced: Bool) -> u8 {
     }
   }
 
+  claim if fails { Console.print never called }
+
   // The trial has the file's own votes and contacts.
   claim before Trial.new(voters, _, _) { read_group(file) returned voters }
 
@@ -116,6 +118,8 @@ fn compare(options: Options, files: [cli.FileOrDash], request: Selection, is_csv
 }
 
 fn curve(options: Options, files: [cli.FileOrDash], request: Selection, how: Curve) -> u8 {
+  claim if fails { Console.print never called and Shape.build never called }
+
   supplied = files.map(file => ("{file.text()}", read_group(file)))
   planned = comparison.plan(request, supplied)
   moments = how.moments(options.time_limit())

@@ -15,6 +15,7 @@ pub type Network {
   pub readonly wire: List<Message> = [],  // sent, and not yet delivered or lost
 }
   claim every method { @original == old @original }
+  claim @nodes.size == @original.size
   // The sum of all votes, including those in unfinished exchanges, never changes.
   claim total_due(@nodes) == @original.sum()
   // A certified winner matches the sign of the original total, and only an exact tie is called one.
@@ -39,7 +40,7 @@ pub spec fn true_verdict(total: Int) -> Verdict {
 }
 
 // The vote that a node holds, or if its partner has saved a share for it, that share.
-spec fn due(nodes: [Node], id: Int) -> Vote {
+pub spec fn due(nodes: [Node], id: Int) -> Vote {
   opener = nodes.get(id) else return Vote { weight: 0 }
   if opener.waiting_for is some(partner)
       and partner < nodes.size
@@ -54,7 +55,7 @@ spec fn due(nodes: [Node], id: Int) -> Vote {
 
 spec fn weight_due(nodes: [Node], id: Int) -> Int { due(nodes, id).weight }
 
-spec fn are_votes_same(after: [Node], before: [Node]) -> Bool {
+pub spec fn are_votes_same(after: [Node], before: [Node]) -> Bool {
   every id in 0..before.size { due(after, id) == due(before, id) }
 }
 

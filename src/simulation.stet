@@ -3,7 +3,7 @@
 import random
 import ./group { Group }
 import ./message { Message, NodeId }
-import ./network { Network }
+import ./network { Network, are_votes_same, due }
 
 pub type Chance = F64 where 0.0 <= it < 1.0, "has to be at least 0 and less than 1"
 
@@ -78,8 +78,21 @@ pub fn Simulation.new(group: Group, conditions: Conditions, seed: i128) -> Simul
   simulation
 }
 
+// Whether a step began by delivering an offer from this node, or to it.
+spec fn has_met(events: [Event], id: Int) -> Bool {
+  events.first() is some(:delivered(:offer(offer))) and (id == offer.from or id == offer.to)
+}
+
 // Takes one step. Returns false if the result is certified, or the time reaches `limit` first.
 pub fn Simulation.step(edit self, limit: F64) -> Bool {
+  // No vote changes without an event to say so.
+  claim every id in 0..@network.nodes.size {
+    due(@network.nodes, id) == due(old @network.nodes, id) or (result and has_met(@events, id))
+  }
+
+  // A pause changes nothing but the time that's shown. It doesn't even draw a random number.
+  claim result or identical(self, Simulation { ..old self, time: @time })
+
   if @network.collector.verdict is not none { return false }
   if @next_step_at > limit {
     @time = limit
@@ -121,6 +134,8 @@ fn Simulation.schedule_step(edit self) {
 }
 
 fn Simulation.wake_node(edit self) {
+  claim are_votes_same(@network.nodes, old @network.nodes)
+
   id = @rng.below(@health.size)
   contact = @rng.choice(@group.members[id].contacts) else return  // A lone node has nobody to meet.
   if not @begin_node_step(id) { return }
@@ -130,12 +145,19 @@ fn Simulation.wake_node(edit self) {
 }
 
 fn Simulation.wake_collector(edit self) {
+  claim are_votes_same(@network.nodes, old @network.nodes)
+
   first_new = @network.wire.size
   @network.wake_collector()
   @send(first_new)
 }
 
 fn Simulation.deliver_message(edit self) {
+  proved require @events.is_empty()
+  claim every id in 0..@network.nodes.size {
+    due(@network.nodes, id) == due(old @network.nodes, id) or has_met(@events, id)
+  }
+
   at = @rng.below(@network.wire.size)
   arrival = @network.wire[at]
   recipient = arrival.recipient()
@@ -158,6 +180,9 @@ fn Simulation.begin_node_step(edit self, id: NodeId) -> Bool {
 
 // The messages that the step made are on the wire from `first_new` on.
 fn Simulation.end_node_step(edit self, id: NodeId, first_new: Size) {
+  claim are_votes_same(@network.nodes, old @network.nodes)
+  claim if old @events.size > 0 { @events.first() == (old @events).first() }
+
   if @health[id] == :failing(:before_sending) {
     for at in reverse first_new..@network.wire.size { @network.lose(at) }
   } else {
@@ -168,6 +193,9 @@ fn Simulation.end_node_step(edit self, id: NodeId, first_new: Size) {
 }
 
 fn Simulation.send(edit self, first_new: Size) {
+  claim are_votes_same(@network.nodes, old @network.nodes)
+  claim if old @events.size > 0 { @events.first() == (old @events).first() }
+
   end = @network.wire.size
   for at in first_new..end {
     @events.push(:sent(@network.wire[at]))

@@ -1,7 +1,7 @@
 // Every node's vote, with running totals, so that a look at a large group needn't visit each node.
 import ./census { Census }
 import ./message { NodeId }
-import ./vote { Vote }
+import ./vote { Stance, Vote }
 
 pub type Tally {
   pub readonly votes: List<Vote>,
@@ -9,8 +9,15 @@ pub type Tally {
   pub readonly plus_weight: i128,   // the sum of the positive votes
   pub readonly minus_weight: i128,  // the sum of the negative ones, without its sign
 }
+  claim every stance: Stance {
+    @census.count(stance) == @votes.count(vote => vote.stance() == stance)
+  }
+  claim @plus_weight == @votes.sum(vote => max(vote.weight, 0))
+  claim @minus_weight == @votes.sum(vote => max(-vote.weight, 0))
 
 pub fn Tally.new(take votes: List<Vote>) -> Tally {
+  claim result.votes == old votes
+
   Tally {
     census: Census.of(votes.map(vote => vote.stance())),
     plus_weight: votes.sum(vote => plus_part(vote)),

@@ -2,7 +2,7 @@
 // nothing that it sees goes back to the nodes.
 import ./census { Census, Verdict }
 import ./group { Group }
-import ./network { true_verdict, votes_due_add_up }
+import ./network { due, true_verdict, votes_due_add_up }
 import ./simulation { Conditions, Event, Simulation }
 import ./tally { Tally }
 
@@ -36,6 +36,9 @@ pub type Trial {
   claim @outcome.verdict == @simulation.network.collector.verdict
   claim if @outcome.verdict is some(verdict) { verdict == true_verdict(@simulation.group.total()) }
   claim every method { @simulation.group == old @simulation.group }
+  // The tally is never out of date.
+  claim @tally.votes.size == @simulation.network.nodes.size
+  claim every id, vote in @tally.votes { vote == due(@simulation.network.nodes, id) }
 
 pub fn Trial.new(group: Group, conditions: Conditions, seed: i128) -> Trial {
   claim result.simulation.group == group
@@ -50,21 +53,25 @@ pub fn Trial.new(group: Group, conditions: Conditions, seed: i128) -> Trial {
 // Runs until the result is certified or the time is `limit`, and passes on each event with its
 // time.
 pub fn Trial.run_until(edit self, limit: F64, watch: fn(F64, Event)) {
-  while @simulation.step(limit) {
-    @outcome.verdict = @simulation.network.collector.verdict
-    for at in 0..@simulation.events.size {
-      event = @simulation.events[at]
-      @outcome.note(event)
-      if event is :delivered(:offer(offer)) {
-        @tally.set(offer.from, @simulation.network.vote_due(offer.from))
-        @tally.set(offer.to, @simulation.network.vote_due(offer.to))
-      }
-
-      watch(@simulation.time, event)
-    }
-
-    @note_milestones()
+  while @step(limit) {
+    for event in @simulation.events { watch(@simulation.time, event) }
   }
+}
+
+fn Trial.step(edit self, limit: F64) -> Bool {
+  // A pause changes nothing that's measured.
+  claim result or (identical(@outcome, old @outcome) and @tally == old @tally)
+
+  if not @simulation.step(limit) { return false }
+  @outcome.verdict = @simulation.network.collector.verdict
+  if @simulation.events.first() is some(:delivered(:offer(offer))) {
+    @tally.set(offer.from, @simulation.network.vote_due(offer.from))
+    @tally.set(offer.to, @simulation.network.vote_due(offer.to))
+  }
+
+  for event in @simulation.events { @outcome.note(event) }
+  @note_milestones()
+  true
 }
 
 // Runs to each moment in turn, and returns how it stood at each. Once it's certified, it stays as
@@ -123,5 +130,10 @@ pub fn Trial.weight_in_transit(self) -> i128 {
 
   network = @simulation.network
   proof votes_due_add_up(network)
+  prove network.original.sum() == @simulation.group.total()
+  prove @weight_held() == network.nodes.sum(node => node.vote.weight)
+  prove network.nodes.sum(node => due(network.nodes, node.id).weight) == network.original.sum()
+  prove network.nodes.sum(node => due(network.nodes, node.id).weight - node.vote.weight)
+    == network.original.sum() - @weight_held()
   network.nodes.sum(node => i128(network.vote_due(node.id).weight) - node.vote.weight)
 }
