@@ -29,6 +29,10 @@ pub fn Census.of(stances: [Stance]) -> Census {
 
 pub fn Census.count(self, stance: Stance) -> Int { @counts[Int(stance)] }
 
+pub spec fn Census.size(self) -> Int {
+  @count(:plus) + @count(:leans_plus) + @count(:undecided) + @count(:leans_minus) + @count(:minus)
+}
+
 pub fn Census.move(edit self, from: Stance, to: Stance) {
   @counts[Int(from)] -= 1
   @counts[Int(to)] += 1

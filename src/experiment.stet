@@ -5,7 +5,7 @@ import ./group { Group, have_same_contacts }
 import ./network { true_verdict }
 import ./shape { votes_with_margin }
 import ./simulation { Conditions }
-import ./trial { Outcome, Snapshot, Trial }
+import ./trial { Outcome, Snapshot, Trial, is_whole }
 
 // With a margin, each trial deals out new votes. Without one, it uses the group's own.
 pub type Experiment { pub readonly label: Text, pub readonly group: read Group, margin: Int? }
@@ -19,6 +19,11 @@ pub spec fn are_verdicts_true(trials: [Measurement], total: Int) -> Bool {
   every each in trials {
     if each.outcome.verdict is some(verdict) { verdict == true_verdict(total) }
   }
+}
+
+pub spec fn is_complete(history: History, moments: Int, nodes: Int, total: Int) -> Bool {
+  history.snapshots.size == moments
+    and every each in history.snapshots { is_whole(each, nodes, total) }
 }
 
 pub spec fn does_margin_fit(margin: Int?, size: Int) -> Bool {
@@ -74,6 +79,11 @@ pub fn Experiment.watch(
   trials: Size,
   seed: Int,
 ) -> List<History> {
+  claim result.size == trials
+  claim every each in result {
+    is_complete(each, moments.size, @group.members.size, @total())
+  }
+
   parallel.map(
     trial_seeds(trials, seed),
     trial_seed => @watch_trial(conditions, moments, trial_seed),
@@ -81,6 +91,9 @@ pub fn Experiment.watch(
 }
 
 fn Experiment.watch_trial(self, conditions: Conditions, moments: [F64], seed: Int) -> History {
+  claim is_complete(result, moments.size, @group.members.size, @total())
+  claim before Trial.new(dealt, _, _) { have_same_contacts(dealt, @group) }
+
   group = @deal(seed)
   var trial = Trial(group, conditions, seed)
   History { seed, snapshots: trial.run_through(moments) }

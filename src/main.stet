@@ -19,6 +19,10 @@ claim before Shape.build(kind, size) {
 
 claim before Row.measure(trials: count) { count <= 1_000_000 }
 
+claim before Plot.measure(moments: times, trials: count) {
+  count <= 1_000_000 and (times.size - 1) * count <= 1_000_000
+}
+
 fn read_group(file: cli.FileOrDash) -> Group {
   bytes = io.reader_or_stdin(file.path()).read_all()
   name = if file.path() is none { "standard input" } else { file.text() }
@@ -117,8 +121,30 @@ fn compare(options: Options, files: [cli.FileOrDash], request: Selection, is_csv
   if is_all_certified { 0 } else { 1 }
 }
 
+spec fn is_curve_up_to_date() -> Bool {
+  Console.print.calls.size == 1 + Plot.measure.calls.size
+    and after Console.print(_) returned _ { Stdout.flush called }
+}
+
 fn curve(options: Options, files: [cli.FileOrDash], request: Selection, how: Curve) -> u8 {
+  // Slow work never keeps the CSV waiting, and the last experiment isn't left out.
+  claim before Shape.build(_) { is_curve_up_to_date() }
+  claim before Plot.measure(_) { is_curve_up_to_date() }
+  claim if succeeds { is_curve_up_to_date() }
+
   claim if fails { Console.print never called and Shape.build never called }
+
+  // What's printed after an experiment is that experiment's lines.
+  claim before Console.print(text) {
+    if Plot.measure called {
+      last Plot.measure returned latest
+        and last Plot.as_csv(listed, _) returned lines
+        and identical(listed, latest)
+        and text == lines
+    } else {
+      last plot.header(_) returned heading and text == heading
+    }
+  }
 
   supplied = files.map(file => ("{file.text()}", read_group(file)))
   planned = comparison.plan(request, supplied)

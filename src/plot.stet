@@ -1,13 +1,14 @@
 // The CSV that `curve` prints: how an experiment's trials stood at each moment.
 import csv
-import ./experiment { Experiment, History }
+import ./experiment { Experiment, History, is_complete }
 import ./simulation { Conditions }
-import ./statistics { mean, standard_error }
+import ./statistics { Rounded, gaps_add_up, mean, rounding_keeps_gap, standard_error }
 import ./trial { Snapshot }
 import ./vote { Stance }
 
 // The trials of one experiment, each with a snapshot for every moment.
 pub type Plot { label: Text, nodes: Int, margin: i128, moments: List<F64>, trials: List<History> }
+  claim every each in @trials { is_complete(each, @moments.size, @nodes, @margin) }
 
 pub fn Plot.measure(
   experiment: Experiment,
@@ -16,6 +17,9 @@ pub fn Plot.measure(
   trials: Size,
   seed: Int,
 ) -> Plot {
+  claim result.margin == experiment.total() and result.nodes == experiment.group.members.size
+  claim result.trials.size == trials
+
   Plot {
     label: experiment.label,
     nodes: experiment.group.members.size,
@@ -52,6 +56,15 @@ pub fn Plot.as_csv(self, is_each: Bool) -> Text {
 }
 
 fn Plot.trial_cells(self, trial: History, at: Size) -> List<Text> {
+  proved require at < @moments.size, is_complete(trial, @moments.size, @nodes, @margin)
+
+  // The weights that are printed differ by the margin beside them.
+  claim result.size == 14 and result[2] == "{@margin}" and any plus: i128 {
+    any minus: i128 {
+      result[10] == "{plus}" and result[11] == "{minus}" and plus - minus == @margin
+    }
+  }
+
   snapshot = trial.snapshots[at]
   [
     @label,
@@ -72,8 +85,26 @@ fn Plot.trial_cells(self, trial: History, at: Size) -> List<Text> {
 }
 
 fn Plot.mean_cells(self, at: Size) -> List<Text> {
+  proved require at < @moments.size
+
+  // The weights that are printed differ by exactly the margin beside them, even after rounding.
+  claim result.size == 14 and result[2] == "{@margin}" and any plus: Rounded {
+    any minus: Rounded {
+      result[9] == plus.text()
+        and result[10] == minus.text()
+        and plus.units - minus.units == @margin * 10_000
+    }
+  }
+
+  // No mean leaves out a trial.
+  claim before mean(values) { values.size == @trials.size }
+
   snapshots = @trials.map(trial => trial.snapshots[at])
   plus_weights = snapshots.map(snapshot => snapshot.plus_weight)
+  minus_weights = snapshots.map(snapshot => snapshot.minus_weight)
+  (plus_mean, minus_mean) = (mean(plus_weights), mean(minus_weights))
+  proof gaps_add_up(plus_weights, minus_weights, @margin)
+  proof rounding_keeps_gap(plus_mean, minus_mean, minus_weights.sum(), snapshots.size, @margin)
   [
     @label,
     "{@nodes}",
@@ -84,8 +115,8 @@ fn Plot.mean_cells(self, at: Size) -> List<Text> {
     mean_count(snapshots, :undecided),
     mean_count(snapshots, :leans_minus),
     mean_count(snapshots, :minus),
-    mean(plus_weights).text(),
-    mean(snapshots.map(snapshot => snapshot.minus_weight)).text(),
+    plus_mean.text(),
+    minus_mean.text(),
     standard_error(plus_weights)?.text() else "",
     "{snapshots.count(snapshot => snapshot.is_settled)}",
     "{snapshots.count(snapshot => snapshot.is_certified)}",

@@ -13,9 +13,28 @@ pub Rounded is Shown {
   }
 }
 
+// Whether `rounded` is the nearest number to total / count, or the larger if two are as near.
+pub spec fn is_mean(rounded: Rounded, total: Int, count: Int) -> Bool {
+  -count < 2 * (rounded.units * count - total * 10_000) <= count
+}
+
+pub proof fn gaps_add_up(a: [i128], b: [i128], gap: Int) {
+  require a.size == b.size, every at, value in a { value == b[at] + gap }
+  claim a.sum() == b.sum() + gap * a.size
+
+  if a.size > 0 { gaps_add_up(a[..a.size - 1], b[..b.size - 1], gap) }
+}
+
+// Rounding two means keeps a whole difference between them.
+pub proof fn rounding_keeps_gap(a: Rounded, b: Rounded, total: Int, count: Int, gap: Int) {
+  require count > 0, is_mean(a, total + gap * count, count), is_mean(b, total, count)
+  claim a.units - b.units == gap * 10_000
+}
+
 // Halves round up.
 pub fn mean(values: [i128]) -> Rounded {
-  require not values.is_empty()
+  require not values.is_empty(), values.sum() >= 0
+  claim is_mean(result, values.sum(), values.size)
 
   Rounded { units: (values.sum() * units_in_one).div_round(values.size, :half_up) else never }
 }

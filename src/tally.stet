@@ -12,6 +12,8 @@ pub type Tally {
   claim every stance: Stance {
     @census.count(stance) == @votes.count(vote => vote.stance() == stance)
   }
+  claim @census.size() == @votes.size
+  claim @plus_weight - @minus_weight == @votes.sum(vote => vote.weight)
   claim @plus_weight == @votes.sum(vote => max(vote.weight, 0))
   claim @minus_weight == @votes.sum(vote => max(-vote.weight, 0))
 

@@ -2,7 +2,7 @@
 // nothing that it sees goes back to the nodes.
 import ./census { Census, Verdict }
 import ./group { Group }
-import ./network { due, true_verdict, votes_due_add_up }
+import ./network { due, listed_votes_add_up, true_verdict, votes_due_add_up }
 import ./simulation { Conditions, Event, Simulation }
 import ./tally { Tally }
 
@@ -24,6 +24,11 @@ pub data Snapshot {
   minus_weight: i128,
   is_settled: Bool,
   is_certified: Bool,
+}
+
+// Every node is counted once, and the two sides' weights differ by the group's total.
+pub spec fn is_whole(snapshot: Snapshot, nodes: Int, total: Int) -> Bool {
+  snapshot.census.size() == nodes and snapshot.plus_weight - snapshot.minus_weight == total
 }
 
 pub type Trial {
@@ -77,6 +82,11 @@ fn Trial.step(edit self, limit: F64) -> Bool {
 // Runs to each moment in turn, and returns how it stood at each. Once it's certified, it stays as
 // it was then.
 pub fn Trial.run_through(edit self, moments: [F64]) -> List<Snapshot> {
+  claim result.size == moments.size
+  claim every each in result {
+    is_whole(each, @simulation.group.members.size, @simulation.group.total())
+  }
+
   var snapshots = List<Snapshot>()
   snapshots.reserve(moments.size)
   for moment in moments {
@@ -88,6 +98,10 @@ pub fn Trial.run_through(edit self, moments: [F64]) -> List<Snapshot> {
 }
 
 fn Trial.snapshot(self) -> Snapshot {
+  claim is_whole(result, @simulation.group.members.size, @simulation.group.total())
+
+  proof listed_votes_add_up(@simulation.network, @tally.votes)
+  prove @simulation.network.original.sum() == @simulation.group.total()
   Snapshot {
     census: @tally.census,
     plus_weight: @tally.plus_weight,

@@ -96,6 +96,16 @@ pub proof fn votes_due_add_up(network: Network) {
   claim network.nodes.sum(voter => weight_due(network.nodes, voter.id)) == network.original.sum()
 }
 
+// Restates it for a list of the votes that are due.
+pub proof fn listed_votes_add_up(network: Network, votes: [Vote]) {
+  require votes.size == network.nodes.size
+  require every id, vote in votes { vote == due(network.nodes, id) }
+  claim votes.sum(vote => vote.weight) == network.original.sum()
+
+  prove votes.map(vote => vote.weight)
+    == range_list(0, votes.size).map(id => weight_due(network.nodes, id))
+}
+
 proof fn no_weight_moves(before: [Node], after: [Node], round: Int) {
   require before.size == after.size
   require every id in 0..before.size { weight_due(before, id) == weight_due(after, id) }
