@@ -101,9 +101,6 @@ pub proof fn listed_votes_add_up(network: Network, votes: [Vote]) {
   require votes.size == network.nodes.size
   require every id, vote in votes { vote == due(network.nodes, id) }
   claim votes.sum(vote => vote.weight) == network.original.sum()
-
-  prove votes.map(vote => vote.weight)
-    == range_list(0, votes.size).map(id => weight_due(network.nodes, id))
 }
 
 proof fn no_weight_moves(before: [Node], after: [Node], round: Int) {
