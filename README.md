@@ -70,9 +70,45 @@ Near the limits, allow about 1 GB of memory for each core, since trials run side
 The rows of a comparison share their trial seeds, so they aren't independent samples. Similar graphs can
 share a trial's luck, and a statistical test between two rows has to allow for that.
 
+## Plot how the votes cancel
+
+`curve` runs the same trials as `compare`, and takes the same files and options, except `--csv`. It prints
+CSV with a line for each experiment and moment. `--max-time` is required, and no trial runs past it, so you
+can study a graph that's too large to settle.
+
+    $ tmp/main curve --graph ring --margin 1 --max-time 1000 --log --steps 6
+    graph,nodes,margin,time,plus,lean_plus,undecided,lean_minus,minus,plus_weight,minus_weight,weight_error,settled,certified
+    ring,36,1,1.0000,10.8800,2.1600,11.0000,2.0800,9.8800,10.8800,9.8800,0.3844,0,0
+    ring,36,1,3.1623,8.3600,6.8400,7.8400,5.6000,7.3600,8.3600,7.3600,0.3361,0,0
+    ring,36,1,10.0000,5.9600,11.0000,4.9600,9.1200,4.9600,5.9600,4.9600,0.3341,0,0
+    ring,36,1,31.6228,3.8000,14.8000,3.5600,11.0400,2.8000,3.8000,2.8000,0.3109,0,0
+    ring,36,1,100.0000,2.2800,18.1600,1.8400,12.4400,1.2800,2.2800,1.2800,0.1873,0,0
+    ring,36,1,316.2278,1.0400,24.7200,1.6000,8.6000,0.0400,1.0400,0.0400,0.0400,1,0
+    ring,36,1,1000.0000,1.0000,34.8800,0.0800,0.0400,0.0000,1.0000,0.0000,0.0000,24,24
+
+| Option | Default | Meaning |
+|-|-|-|
+| `--steps` | 20 | N gives N + 1 evenly spaced moments, from `--from` to `--max-time`. It's at least 1, and `--steps` times `--trials` is at most 1000000 |
+| `--from` | 0, or 1 with `--log` | the first moment. It's less than `--max-time`, and at least 0, or with `--log` at least 1e-100 |
+| `--log` | | make each moment the one before times a constant |
+| `--each` | | print every trial, in place of the means |
+
+- `plus` to `minus` count the nodes that `run` shows as `+`, `p`, `.`, `m` and `-`, even those that are down.
+- `plus_weight` is the sum of the positive votes, and `minus_weight` that of the negative ones, without its
+  sign. They always differ by the margin. A meeting counts once the partner has saved it.
+- Those seven are exact means over all the trials, rounded to four decimals, halves up. A certified trial
+  stays in every later line, as it stood at its certificate.
+- `weight_error` is the standard error of `plus_weight`. It's empty for one trial.
+- `settled` and `certified` count the trials that had got so far by that moment.
+
+With `--each`, the lines go by trial and then by time. They have a `seed` after `margin`, whole numbers and
+no `weight_error`. So to look at a slow trial in `compare --csv`, give `curve` the same options and find its seed:
+
+    tmp/main curve --graph ring --margin 1 --max-time 1000 --each | grep ,197854906617799,
+
 ## The network
 
-Time is continuous, and each node wakes to make or repeat an offer once in a unit, on average. Both
+Time is continuous, and each node wakes to make or repeat an offer once in a unit, on average. All three
 commands take these options. For a nearly perfect network, use
 `--loss 0 --duplication 0 --crash-rate 0 --delay 1e-6`.
 
@@ -83,15 +119,17 @@ commands take these options. For a nearly perfect network, use
 | `--delay` | 0.05 | a message's mean travel time |
 | `--crash-rate` | 0.01 | crashes per node in a unit of time, while a node is up |
 | `--downtime` | 2 | the mean time that a crashed node stays down |
-| `--max-time` | none | when to give up on a trial |
+| `--max-time` | none | when to give up on a trial. `curve` requires it |
 | `--seed` | 1 | the same seed gives the same output |
 
 The exit code is 0 if every trial was certified, 1 if one ran out of time, and 2 for a mistake in the
-input. The work grows as nodes × time: a margin of one among 1,000 nodes takes seconds a trial on a grid, and
+input. For `curve`, running out of time is no failure, and the code is 0.
+
+The work grows as nodes × time: a margin of one among 1,000 nodes takes seconds a trial on a grid, and
 much longer on a line. Heavy loss is costly too: the time grows as 1 / (1 - loss)⁴, so two-labs.txt settles
 at about 400 with `--loss 0.5`, and 200,000 with `--loss 0.9`. `run` prints its rows as they come, and
-`compare --csv` prints each experiment (one graph, size and margin) as soon as its trials are done, so
-stopping it keeps those. The table only comes at the end, so give a long one `--max-time`.
+`compare --csv` and `curve` print each experiment (one graph, size and margin) as soon as its trials are done,
+so stopping them keeps those. The table only comes at the end, so give a long one `--max-time`.
 
 ## How sure is it?
 
@@ -108,8 +146,12 @@ repeats and crashes:
 | A trial reports just the verdict that its collector certified. | [trial](src/trial.stet) |
 | The last line of a finished `run` announces the true result for the votes that it read, or else says that nothing was certified. | [main](src/main.stet), [story](src/story.stet) |
 | The votes that `compare` deals add up to the margin. Each verdict that it puts in its table or CSV is the true result for the margin beside it, or `none`. | [experiment](src/experiment.stet), [comparison](src/comparison.stet) |
-| `compare --csv` prints its header, and then nothing but the lines of the experiment that it last ran. It has printed and flushed every earlier experiment before it builds a graph, begins the next or ends. | [main](src/main.stet) |
-| No standard graph is built with more than 1000000 nodes, nor a complete one with more than 4000. No experiment has more than 1000000 trials. | [main](src/main.stet) |
+| The counts and weights that a trial keeps are those of its nodes' votes, counting a share from when it's saved. | [tally](src/tally.stet), [trial](src/trial.stet) |
+| In every line of `curve`, the two weights differ by exactly the margin, even after rounding. | [plot](src/plot.stet) |
+| At each of a curve's moments, every trial's five counts add up to the number of nodes. Each mean is of as many values as there are trials, and is exact until it's rounded, halves up. | [plot](src/plot.stet), [statistics](src/statistics.stet) |
+| Pausing a trial changes nothing in its simulation but the time that's shown, and draws no random number. | [simulation](src/simulation.stet) |
+| `compare --csv` and `curve` each print a header, and then nothing but the lines of the experiment that they last ran. Each has printed and flushed every earlier experiment before it builds a graph, begins the next or ends. | [main](src/main.stet) |
+| No standard graph is built with more than 1000000 nodes, nor a complete one with more than 4000. No experiment has more than 1000000 trials, nor a curve more than 1000000 steps times trials. | [main](src/main.stet) |
 | A command that's refused for its files or its margins has printed nothing, and built no standard graph. | [main](src/main.stet) |
 
 **Where the proofs stop.**
@@ -119,6 +161,8 @@ repeats and crashes:
   graphs and choosing which graphs and margins to compare are only tested.
 - For `compare` they end at the cells. Writing the table's margin with its sign, laying the cells out and
   printing the table are only tested. So are the exit codes, and the rest of what `run` prints.
+- For `curve` they end at the cells too. Spacing the moments, writing a number's digits, putting each count
+  in its column, `weight_error`, `settled` and `certified` are only tested.
 - They don't say that a result is ever reached, or that the program never runs out of memory or panics.
   Indexes and sums that aren't proved safe are checked as it runs, and so are the options' ranges.
 
@@ -128,8 +172,10 @@ repeats and crashes:
   measured against their rates, each kind of crash does what its name says, and any message may arrive next.
 - A trial's times and counts, and the timeline's rows, agree with a plain version that looks at every
   node. The mean settling time on a complete graph agrees with its exact formula.
-- A comparison that's stopped leaves its header and its finished experiments in a file or a pipe.
+- Whatever the moments, `curve` has the trials of `compare`, which settle and are certified at the same times,
+  and none runs past `--max-time`. Its counts are those of `run`, and its means those of its `--each` lines.
+- A comparison or a curve that's stopped leaves its header and its finished experiments in a file or a pipe.
 - A request beyond a limit is refused with a message that gives the limit, and one at a limit is accepted.
-- A seed repeats its run, and the two examples of output above are what the commands print.
+- A seed repeats its run, and the three examples of output above are what the commands print.
 
 To read the rules, start with [src/node.stet](src/node.stet) and [src/collector.stet](src/collector.stet).

@@ -586,11 +586,20 @@ test "the help and the README say that the crash rate applies while a node is up
   })
 }
 
+test "the help has an example of curve, which works" with scenarios {
+  with_tool(() => {
+    help = run_command(each("--help", "curve --help")).stdout
+    example = help.cut_text("for example: majority ").1 else panic("there's an example")
+    expect example.starts_with("curve ") and cells_of(example.lines()[0]).size == 21
+  })
+}
+
 // This also notices a change that gives an old seed a different run.
 test "the README's examples show what the commands print" with scenarios {
   command = each(
     "run examples/two-labs.txt",
     "compare --graph complete --graph ring --margin 0 --margin 1 --margin 8",
+    "curve --graph ring --margin 1 --max-time 1000 --log --steps 6",
   )
   scenarios.run(main, autostart: false, files: [("examples/two-labs.txt", two_labs)], () => {
     lines = run_command(command).stdout.lines().map(line => "    {line}")
