@@ -1,10 +1,18 @@
 # Notes
 
+## Open question for the owner
+- **What should happen when rounding changes who wins?** Votes of 0.4, 0.4, 0.4 and -0.6 add up to +0.6, but
+  round to a total of -1. Rounding can also make a tie of a win (0.4 and 0.3), or a win of a tie (0.5, 0.5
+  and -1). Decimal votes are to be accepted and rounded, but running these would break rules 2 and 3, so
+  just such files are refused. If "the original total" may mean that of the rounded votes, the refusal can
+  go. Scaling the votes up would accept every file that fits, but would change the printed totals.
+
 ## Rules that must always hold
 1. The sum of all votes, including those in unfinished exchanges, never changes, whatever is lost,
    repeated or late, and whichever nodes crash.
-2. A certified winner always matches the sign of the original total.
-3. An exact tie is never announced as a win, nor a win as a tie.
+2. A certified winner always matches the sign of the original total. That's the exact sum of the votes as
+   they're written, before any rounding, or the margin that replaces them.
+3. An exact tie is never announced as a win, nor a win as a tie. That too goes by the votes as written.
 4. A meeting leaves two nodes with whole numbers that add up as before and differ by at most one.
 5. If the graph is connected and some messages get through, a result is certified in the end, even
    when the margin is one vote.
@@ -21,6 +29,8 @@
 13. In every line of `curve`, `plus_weight` minus `minus_weight` is exactly the margin, whatever was lost
     or crashed.
 14. Every line of means counts every trial, and every node in it, once.
+15. A file of whole numbers gives exactly the output that it gave before votes could have decimals.
+16. Rounding treats plus and minus alike.
 
 ## Other rules that a user would notice
 - The collector only counts heads: how many nodes hold weight for each side, and how the others lean. If
@@ -30,7 +40,12 @@
   A crashed node comes back in the end. The collector doesn't crash, and nobody lies.
 - The settling time is the moment from which every node backs the winner, or in a tie, from which no
   weight is left. The time of the certificate is reported beside it.
-- A vote is any 64-bit integer, and the total may be larger. A vote of 0 starts undecided.
+- A vote may have 1 to 18 decimals, and is rounded by its digits to the nearest whole number, halves away
+  from zero. That has to be a 64-bit integer, and the total may be larger. A vote of 0 starts undecided.
+- 64 bits reach one further below zero than above it, so -9223372036854775807.5 is accepted, and its
+  opposite is too large.
+- A file whose rounded total has another sign than its written one is refused, by `curve` too, and however
+  short `--max-time` is. With `--margin` its votes aren't used, so each only has to be well formed and fit.
 - A file's lines come in any order, and `#` begins a comment. A repeated link counts once. A second vote
   for a name, a link to itself or to a name with no vote, and an empty or disconnected graph are refused.
 - A line, and so a comment, ends at LF, CR LF, CR, VT, FF, U+0085, U+2028 or U+2029.
