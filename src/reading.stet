@@ -1,0 +1,42 @@
+// A vote as it's written, and the whole number that it rounds to. It's worked out in whole numbers,
+// because a float would lose the last digits.
+
+const max_decimals = 18
+pub const units_in_one = 1_000_000_000_000_000_000
+
+// The written number is `vote` plus `rounded_off` units.
+pub data Reading { vote: Int, rounded_off: Int = 0 }
+
+pub table InvalidReading | reason: Str {
+  malformed              | "a vote has to be a number such as 3 or -1.25, with at most 18 decimals"
+  too_large              | "a vote has to be a whole number that fits in 64 bits"
+  too_large_rounded      | "a vote has to fit in 64 bits once it's rounded"
+}
+
+// Reads a whole number, which may be followed by a point and its decimals.
+pub fn Reading.parse(text: Str) -> Reading {
+  (before_point, after_point) = text.cut('.')
+  whole = before_point.parse_int() catch e {
+    if e is :malformed { fail InvalidReading.malformed }
+    fail if after_point is none {
+      InvalidReading.too_large
+    } else {
+      InvalidReading.too_large_rounded
+    }
+  }
+
+  decimals = after_point else return Reading { vote: whole }
+  if decimals.size > max_decimals { fail InvalidReading.malformed }
+  digits = decimals.parse_digits(10) else fail InvalidReading.malformed
+  fraction = digits * 10.pow(max_decimals - decimals.size)
+
+  // `whole` has no sign in -0.5.
+  units = i128(whole) * units_in_one + if text.starts_with("-") { -fraction } else { fraction }
+  round(units) else fail InvalidReading.too_large_rounded
+}
+
+// Halves go away from zero. Returns none if the whole number doesn't fit in 64 bits.
+fn round(units: i128) -> Reading? {
+  vote = try Int.of(units.div_round(units_in_one, :half_up) else never)
+  Reading { vote, rounded_off: Int(units - i128(vote) * units_in_one) }
+}
