@@ -67,6 +67,7 @@ fn Series.new(label: Str, graph: Graph, margins: [Int]) -> Series {
   }
 
   // With no margins, the group keeps its own votes.
+  if margins.is_empty() and graph is :own(group) { group.check_rounding(label) }
   Series {
     label,
     graph,
@@ -86,7 +87,8 @@ pub fn Series.build_group(self, seed: Int) -> Group {
   }
 }
 
-// Lists the user's own groups, and then the standard graphs. It fails if any margin is impossible.
+// Lists the user's own groups, and then the standard graphs. It fails if any margin is impossible,
+// or if rounding would change an experiment's result.
 pub fn plan(request: Selection, supplied: [(Text, Group)]) -> List<Series> {
   var planned = List<Series>()
   for (label, group) in supplied { planned.push(Series(label, :own(group), request.margin)) }

@@ -1,11 +1,15 @@
 // A contact graph with a vote on each node, and the text that describes one.
 import graph
 import ./message { NodeId }
+import ./reading { Reading, units_in_one }
 
 pub data Member { name: Text, vote: Int, contacts: List<NodeId> = [] }
 
 // It's connected and not empty, or else it would have no majority to find.
-pub type Group { pub readonly members: List<Member> }
+pub type Group {
+  pub readonly members: List<Member>,
+  rounded_off: i128 = 0,  // The total as it was written, less that of the members, in units.
+}
 
 pub data InvalidGroup { reason: Text }
 
@@ -57,6 +61,27 @@ pub fn Group.total(self) -> i128 {
   @members.sum(member => i128(member.vote))
 }
 
+// Rounding each vote can change the result: 0.4, 0.4, 0.4 and -0.6 add up to 0.6, but round to -1.
+// The nodes would then certify the wrong one, so this has to pass before a group's own votes are
+// used.
+pub fn Group.check_rounding(self, name: Str) {
+  total = @total()
+  written = @written_sign()
+  if total.sign() == written { return }
+
+  sum = if written > 0 { "more than 0" } else if written < 0 { "less than 0" } else { "exactly 0" }
+  fail InvalidGroup {
+    reason: "{name}: rounding would change the result. The votes add up to {sum} as written, but to"
+      + " {total} once rounded. Multiply them all by a power of ten to make them whole",
+  }
+}
+
+// The written total may have too many units for an i128, so its whole part is kept apart.
+fn Group.written_sign(self) -> i128 {
+  whole = @total() + @rounded_off.floor_div(units_in_one)
+  if whole != 0 { whole.sign() } else { @rounded_off.floor_mod(units_in_one).sign() }
+}
+
 pub fn Group.link_count(self) -> Int { @members.sum(member => member.contacts.size) / 2 }
 
 fn invalid_line(index: Int, reason: Str) -> InvalidGroup {
@@ -84,6 +109,7 @@ fn with_lf_endings(take text: Text) -> Text {
 pub fn Group.parse(text: Str) -> Group {
   var ids = Map<Text, NodeId>()
   var votes = List<(Text, Int)>()
+  var rounded_off: i128 = 0
   var named_links = List<(Int, Text, Text)>()
   for index, line in with_lf_endings(text).lines() {
     match line.cut('#').0.words().list() {
@@ -94,10 +120,10 @@ pub fn Group.parse(text: Str) -> Group {
         }
 
         if ids.has(name) { fail invalid_line(index, "{name} already has a vote") }
-        vote = number.to_int()
-          else fail invalid_line(index, "a vote has to be a whole number that fits in 64 bits")
+        written = Reading.parse(number) catch e { fail invalid_line(index, e.reason) }
         ids[name] = votes.size
-        votes.push((name, vote))
+        votes.push((name, written.vote))
+        rounded_off += written.rounded_off
       }
       ["link", first, second] => named_links.push((index, first, second))
       else => fail invalid_line(index, "expected `vote NAME NUMBER` or `link NAME NAME`")
@@ -115,5 +141,5 @@ pub fn Group.parse(text: Str) -> Group {
     links.push((a, b))
   }
 
-  Group(votes, links)
+  Group { ..Group(votes, links), rounded_off }
 }

@@ -1,3 +1,5 @@
+import ./samples { file_of }
+
 test "lines come in any order, with comments, blanks and repeated links" {
   group = Group.parse(
     "\u{feff}link a b # friends\r\n\r\nvote a +3\n\tvote  b -5\nlink b a\nvote c 0\nlink c b"
@@ -30,8 +32,12 @@ test "each mistake is explained" {
   expect refusal("vote \u{1b}[2J 1") == "line 1: a name can't have control characters"
   expect refusal(each("vote a", "link a b c", "edge a b"))
     == "line 1: expected `vote NAME NUMBER` or `link NAME NAME`"
-  expect refusal(each("vote a 1.5", "vote a 9223372036854775808"))
+  expect refusal("vote a 9223372036854775808")
     == "line 1: a vote has to be a whole number that fits in 64 bits"
+  expect refusal("vote a 9223372036854775807.5")
+    == "line 1: a vote has to fit in 64 bits once it's rounded"
+  expect refusal("vote a 1,5")
+    == "line 1: a vote has to be a number such as 3 or -1.25, with at most 18 decimals"
 }
 
 test "two groups that are each linked up, but not to each other, are refused" {
@@ -110,4 +116,34 @@ test "every line counts, however it ends and whatever its comment says" (
     Member { name: "c", vote: votes[2], contacts: [1] },
   ]
   expect refusal("{text}vote a 0") == "line 6: a already has a vote"
+}
+
+fn does_pass_rounding(votes: [Text]) -> Bool {
+  Group.parse(file_of(votes)).check_rounding("file") catch _ { return false }
+  true
+}
+
+// Quarters often add up to a tie, as written or once rounded.
+type Quarters = Int where -7 <= it <= 7
+
+test "a group's own votes may be used just if rounding keeps the sign of their total" (
+  first: Quarters,
+  rest: List<Quarters>,
+) {
+  quarters = List.filled(1, first) + rest
+  rounded = quarters.map(count => (count.abs() + 2) / 4 * count.sign())
+  votes = quarters.map(count => (F64(count) / 4.0).to_fixed(2))
+  expect Group.parse(file_of(votes)).votes() == rounded
+  expect does_pass_rounding(votes) == (rounded.sum().sign() == quarters.sum().sign())
+}
+
+test "the 18th decimal can decide the result, even among the largest votes" {
+  (ahead, behind) = each(("+", "-"), ("-", "+"))
+  most = Int.max_value()
+  side = List.filled(40, "{ahead}{most}.4")
+  tie = side + List.filled(40, "{behind}{most}.4")
+  expect does_pass_rounding(side) and does_pass_rounding(tie)
+  expect not does_pass_rounding(tie + ["{ahead}0.000000000000000001"])
+  expect does_pass_rounding(tie + ["{ahead}0.5", "{behind}0.499999999999999999"])
+  expect not does_pass_rounding(tie + ["{ahead}0.5", "{behind}0.25", "{behind}0.25"])
 }

@@ -23,9 +23,13 @@ claim before Plot.measure(moments: times, trials: count) {
   count <= 1_000_000 and (times.size - 1) * count <= 1_000_000
 }
 
+fn name_of(file: cli.FileOrDash) -> Text {
+  if file.path() is none { "standard input" } else { "{file.text()}" }
+}
+
 fn read_group(file: cli.FileOrDash) -> Group {
   bytes = io.reader_or_stdin(file.path()).read_all()
-  name = if file.path() is none { "standard input" } else { file.text() }
+  name = name_of(file)
   text = bytes.utf8() else fail InvalidGroup { reason: "{name}: it isn't UTF-8 text" }
   Group.parse(text) catch e { fail InvalidGroup { reason: "{name}: {e.reason}" } }
 }
@@ -52,6 +56,7 @@ fn run(options: Options, file: cli.FileOrDash, is_traced: Bool) -> u8 {
   claim before Trial.new(voters, _, _) { read_group(file) returned voters }
 
   group = read_group(file)
+  group.check_rounding(name_of(file))
   var trial = Trial(group, options.conditions(), options.seed)
   story.tell(edit trial, group, options.time_limit(), is_traced, line => {
     // The next row may be hours away. A trace needs no flush, since it keeps filling the buffer.

@@ -17,3 +17,11 @@ pub fn line_of(votes: [Int]) -> Group {
     List.filled_by(votes.size - 1, id => (Size(id), Size(id + 1))),
   )
 }
+
+// The text of a line of nodes, which begins with their votes.
+pub fn file_of(votes: [Text]) -> Text {
+  var text = ""
+  for id, vote in votes { text.add("vote v{id} {vote}\n") }
+  for id in 1..votes.size { text.add("link v{id - 1} v{id}\n") }
+  text
+}
