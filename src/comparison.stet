@@ -5,7 +5,7 @@ import random
 import unicode
 import ./census { Verdict }
 import ./experiment { Experiment, Measurement, are_verdicts_true, does_margin_fit, percentile }
-import ./group { Group, InvalidGroup }
+import ./group { Group, InvalidGroup, is_result_as_written }
 import ./options { Selection }
 import ./shape { NodeCount, Shape }
 import ./simulation { Conditions }
@@ -55,6 +55,7 @@ fn Graph.size(self) -> Size {
 pub type Series { pub readonly label: Text, graph: Graph, pub readonly margins: List<Int?> }
   claim if @graph is :standard(:complete, size) { size <= 4000 }
   claim every margin in @margins { does_margin_fit(margin, @graph.size()) }
+  claim if @graph is :own(group) and @margins.has(none) { is_result_as_written(group) }
 
 fn Series.new(label: Str, graph: Graph, margins: [Int]) -> Series {
   proved require if graph is :standard(:complete, nodes) { nodes <= 4000 }
@@ -77,6 +78,7 @@ fn Series.new(label: Str, graph: Graph, margins: [Int]) -> Series {
 
 pub fn Series.build_group(self, seed: Int) -> Group {
   claim every margin in @margins { does_margin_fit(margin, result.members.size) }
+  claim if @margins.has(none) { is_result_as_written(result) }
 
   match @graph {
     :own(group) => group

@@ -1,7 +1,7 @@
 // Many trials on one graph with one margin.
 import parallel
 import random
-import ./group { Group, have_same_contacts }
+import ./group { Group, have_same_contacts, is_result_as_written }
 import ./network { true_verdict }
 import ./shape { votes_with_margin }
 import ./simulation { Conditions }
@@ -9,6 +9,7 @@ import ./trial { Outcome, Snapshot, Trial, is_whole }
 
 // With a margin, each trial deals out new votes. Without one, it uses the group's own.
 pub type Experiment { pub readonly label: Text, pub readonly group: read Group, margin: Int? }
+  claim if @margin is none { is_result_as_written(@group) }
 
 pub data Measurement { seed: Int, outcome: Outcome }
 
@@ -32,6 +33,7 @@ pub spec fn does_margin_fit(margin: Int?, size: Int) -> Bool {
 
 pub fn Experiment.new(label: Str, group: Group, margin: Int?) -> Experiment {
   proved require does_margin_fit(margin, group.members.size)
+  proved require if margin is none { is_result_as_written(group) }
   claim result.group == group and result.total() == (margin else group.total())
 
   Experiment { label, group, margin }
@@ -100,7 +102,7 @@ fn Experiment.watch_trial(self, conditions: Conditions, moments: [F64], seed: In
 }
 
 fn Experiment.deal(self, seed: Int) -> Group {
-  claim result.total() == @total()
+  claim result.total() == @total() and is_result_as_written(result)
   claim have_same_contacts(result, @group)
 
   margin = @margin else return @group

@@ -15,6 +15,8 @@ pub data InvalidGroup { reason: Text }
 
 // A link works both ways, and counts once however often it's listed.
 pub fn Group.new(votes: [(Text, Int)], links: [(NodeId, NodeId)]) -> Group {
+  claim if succeeds { is_result_as_written(result) }
+
   if votes.is_empty() { fail InvalidGroup { reason: "there are no votes" } }
 
   var members = votes.map(((name, vote)) => Member { name, vote })
@@ -51,6 +53,7 @@ pub fn Group.with_votes(self, votes: [Int]) -> Group {
   claim result.members.map(member => member.vote) == votes
   claim result.total() == votes.sum()
   claim have_same_contacts(result, self)
+  claim is_result_as_written(result)
 
   Group { members: List.filled_by(votes.size, id => Member { ..@members[id], vote: votes[id] }) }
 }
@@ -61,10 +64,21 @@ pub fn Group.total(self) -> i128 {
   @members.sum(member => i128(member.vote))
 }
 
+// The sum of the votes before they were rounded, in units.
+pub spec fn written_total(group: Group) -> Int { group.total() * units_in_one + group.rounded_off }
+
+pub spec fn is_result_as_written(group: Group) -> Bool {
+  (group.total() > 0) == (written_total(group) > 0)
+    and (group.total() < 0) == (written_total(group) < 0)
+}
+
 // Rounding each vote can change the result: 0.4, 0.4, 0.4 and -0.6 add up to 0.6, but round to -1.
 // The nodes would then certify the wrong one, so this has to pass before a group's own votes are
 // used.
 pub fn Group.check_rounding(self, name: Str) {
+  claim succeeds == is_result_as_written(self)
+  claim if @rounded_off == 0 { succeeds }
+
   total = @total()
   written = @written_sign()
   if total.sign() == written { return }

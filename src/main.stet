@@ -5,7 +5,7 @@ import io
 import system
 import ./comparison { Row }
 import ./experiment { Experiment }
-import ./group { Group, InvalidGroup }
+import ./group { Group, InvalidGroup, written_total }
 import ./options { Curve, Options, Selection, with_limit }
 import ./plot { Plot }
 import ./shape { Shape }
@@ -41,12 +41,14 @@ fn print_now(text: Str) {
 }
 
 fn run(options: Options, file: cli.FileOrDash, is_traced: Bool) -> u8 {
-  // Its last line announces the sign of the file's total. Only if it exits with 1 is there none.
+  // Its last line announces the sign of the file's total, both as rounded and as written. Only if
+  // it exits with 1 is there none.
   claim if succeeds {
     any read_group(source) returned votes {
       source == file
         and last Console.print(line) returned _
         and story.is_true_certificate(line, votes.total(), result != 1)
+        and story.is_true_certificate(line, written_total(votes), result != 1)
     }
   }
 

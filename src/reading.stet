@@ -37,6 +37,21 @@ pub fn Reading.parse(text: Str) -> Reading {
 
 // Halves go away from zero. Returns none if the whole number doesn't fit in 64 bits.
 fn round(units: i128) -> Reading? {
+  spec one = 1_000_000_000_000_000_000
+  claim (result is not none)
+    == ((2 * Int.min_value() - 1) * one < 2 * units < (2 * Int.max_value() + 1) * one)
+  claim if result is some(near) {
+    near.vote * one + near.rounded_off == units
+      and -one <= 2 * near.rounded_off <= one
+      and (2 * near.rounded_off != one or units < 0)
+      and (2 * near.rounded_off != -one or units > 0)
+  }
+
   vote = try Int.of(units.div_round(units_in_one, :half_up) else never)
   Reading { vote, rounded_off: Int(units - i128(vote) * units_in_one) }
+}
+
+pub proof fn rounding_treats_signs_alike(units: i128, opposite: i128) {
+  require opposite == -units
+  claim if round(units) is some(a) and round(opposite) is some(b) { a.vote == -b.vote }
 }

@@ -1,6 +1,6 @@
 // Standard contact graphs, and votes with a chosen margin.
 import random
-import ./group { Group }
+import ./group { Group, is_result_as_written }
 import ./message { NodeId }
 
 pub type Shape = complete | random | grid | star | ring | line
@@ -10,7 +10,7 @@ pub type NodeCount = Int where 1 <= it <= max_nodes
 
 // Returns a group in which everyone abstains. Only a random graph uses `rng`.
 pub fn Shape.build(self, size: NodeCount, edit rng: random.Rng) -> Group {
-  claim result.members.size == size
+  claim result.members.size == size and is_result_as_written(result)
 
   Group(List.filled_by(size, id => ("n{id}", 0)), @links(size, edit rng)) catch _ {
     panic("every shape is connected")

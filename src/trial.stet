@@ -1,7 +1,7 @@
 // One simulation, measured from outside. Unlike the collector, a trial sees every node at once, and
 // nothing that it sees goes back to the nodes.
 import ./census { Census, Verdict }
-import ./group { Group }
+import ./group { Group, is_result_as_written }
 import ./network { due, listed_votes_add_up, true_verdict, votes_due_add_up }
 import ./simulation { Conditions, Event, Simulation }
 import ./tally { Tally }
@@ -46,6 +46,8 @@ pub type Trial {
   claim every id, vote in @tally.votes { vote == due(@simulation.network.nodes, id) }
 
 pub fn Trial.new(group: Group, conditions: Conditions, seed: i128) -> Trial {
+  // No trial begins with votes whose rounding has changed the result.
+  proved require is_result_as_written(group)
   claim result.simulation.group == group
 
   simulation = Simulation(group, conditions, seed)
