@@ -42,6 +42,22 @@ A file has lines of `vote NAME NUMBER` and `link NAME NAME`, as in
 and `settled` is when every node backed the winner, or in a tie, when no weight was left. Add `--trace` to
 see every message and crash.
 
+## Votes with decimals
+
+A vote is a whole number, which may be followed by a point and 1 to 18 digits: `7`, `2.6`, `-1.25`, `+3.0`.
+Forms such as `.5`, `5.`, `2,5` and `1e3` are refused, and so is a 19th decimal.
+
+Nodes hold whole numbers, so all three commands round each vote to the nearest one, with halves going away
+from zero. So 2.5 becomes 3, -0.5 becomes -1, and 0.4 becomes 0, which starts undecided. Rounding goes by
+the digits as they're written, and the rounded vote has to fit in 64 bits. Every total, margin and weight
+that's printed comes from the rounded votes.
+
+**A file is refused if rounding would change its result.** Votes of 0.4, 0.4, 0.4 and -0.6 add up to +0.6,
+but round to a total of -1, so the nodes would certify the wrong side. The same goes for a tie that would
+become a win, and a win that would become a tie. Multiply all the votes by a power of ten to make them
+whole, here 4, 4, 4 and -6, and nothing is rounded. `--margin` replaces a file's votes, so with it such a
+file is accepted.
+
 ## Compare graphs and margins
 
     $ tmp/main compare --graph complete --graph ring --margin 0 --margin 1 --margin 8
@@ -144,7 +160,9 @@ repeats and crashes:
 | A meeting leaves two whole numbers that add up as before and differ by at most one. Counting a share from when it's saved, nothing else changes a vote, not even a crash. | [vote](src/vote.stet), [network](src/network.stet) |
 | Each node starts with its own vote, and only makes offers to its contacts. Dealing out a margin leaves the contacts as they were. | [network](src/network.stet), [simulation](src/simulation.stet), [experiment](src/experiment.stet) |
 | A trial reports just the verdict that its collector certified. | [trial](src/trial.stet) |
-| The last line of a finished `run` announces the true result for the votes that it read, or else says that nothing was certified. | [main](src/main.stet), [story](src/story.stet) |
+| A number that's been read is rounded to the nearest whole one, halves away from zero, just if that fits in 64 bits. A number and its opposite round to opposites, if both fit. | [reading](src/reading.stet) |
+| No trial of any command begins with votes whose total has changed its sign by rounding, or to or from a tie. The check for that refuses no other votes. | [group](src/group.stet), [trial](src/trial.stet) |
+| The last line of a finished `run` announces the true result for the votes that it read, both before and after rounding, or else says that nothing was certified. | [main](src/main.stet), [story](src/story.stet) |
 | The votes that `compare` deals add up to the margin. Each verdict that it puts in its table or CSV is the true result for the margin beside it, or `none`. | [experiment](src/experiment.stet), [comparison](src/comparison.stet) |
 | The counts and weights that a trial keeps are those of its nodes' votes, counting a share from when it's saved. | [tally](src/tally.stet), [trial](src/trial.stet) |
 | In every line of `curve`, the two weights differ by exactly the margin, even after rounding. | [plot](src/plot.stet) |
@@ -157,8 +175,8 @@ repeats and crashes:
 **Where the proofs stop.**
 - They take it that a node saves each step all at once before it sends anything, and never loses what it
   saved. They also take it that the collector never crashes, and that no message is forged or corrupted.
-- They begin with the votes and contacts that were read. Reading them from a file, building the standard
-  graphs and choosing which graphs and margins to compare are only tested.
+- They begin with the votes and contacts that were read. Reading them from a file, adding up what was rounded
+  off them, building the standard graphs and choosing which graphs and margins to compare are only tested.
 - For `compare` they end at the cells. Writing the table's margin with its sign, laying the cells out and
   printing the table are only tested. So are the exit codes, and the rest of what `run` prints.
 - For `curve` they end at the cells too. Spacing the moments, writing a number's digits, putting each count
