@@ -154,35 +154,38 @@ repeats and crashes:
 
 | What's proved | Where |
 |-|-|
-| The sum of all votes, including those in unfinished exchanges, is that of the group's own votes all through a trial. The weight held and the weight in transit add up to it. | [network](src/network.stet), [simulation](src/simulation.stet), [trial](src/trial.stet) |
+| The sum of all votes, including those in unfinished exchanges, never changes during a trial. The weight held and the weight in transit add up to it. | [network](src/network.stet), [simulation](src/simulation.stet), [trial](src/trial.stet) |
 | A certified winner matches the sign of that total. An exact tie is never certified as a win, nor a win as a tie. A certificate is never taken back. | [network](src/network.stet) |
 | Once a winner is certified, every node holds weight for it or leans toward it. Once a tie is, no node holds any weight. | [network](src/network.stet) |
-| A meeting leaves two whole numbers that add up as before and differ by at most one. Counting a share from when it's saved, nothing else changes a vote, not even a crash. | [vote](src/vote.stet), [network](src/network.stet) |
-| Each node starts with its own vote, and only makes offers to its contacts. Dealing out a margin leaves the contacts as they were. | [network](src/network.stet), [simulation](src/simulation.stet), [experiment](src/experiment.stet) |
+| A meeting leaves two whole numbers that add up as before and differ by at most one. It counts once the partner has saved it. Nothing else changes a vote, not even a crash. | [vote](src/vote.stet), [network](src/network.stet) |
+| Each node starts with the vote that its trial was given for it, and only makes offers to its contacts. `--margin` leaves the contacts as they were. | [network](src/network.stet), [simulation](src/simulation.stet), [experiment](src/experiment.stet) |
 | A trial reports just the verdict that its collector certified. | [trial](src/trial.stet) |
-| A number that's been read is rounded to the nearest whole one, halves away from zero, just if that fits in 64 bits. A number and its opposite round to opposites, if both fit. | [reading](src/reading.stet) |
-| No trial of any command begins with votes whose total has changed its sign by rounding, or to or from a tie. The check for that refuses no other votes. | [group](src/group.stet), [trial](src/trial.stet) |
+| Rounding a vote gives the nearest whole number, halves away from zero, and fails only if that doesn't fit in 64 bits. Opposite votes round to opposites, if both fit. | [reading](src/reading.stet) |
+| No trial begins with votes whose result (plus, minus or a tie) was changed by rounding. The check for that refuses no other votes. | [group](src/group.stet), [trial](src/trial.stet) |
 | The last line of a finished `run` announces the true result for the votes that it read, both before and after rounding, or else says that nothing was certified. | [main](src/main.stet), [story](src/story.stet) |
-| The votes that `compare` deals add up to the margin. Each verdict that it puts in its table or CSV is the true result for the margin beside it, or `none`. | [experiment](src/experiment.stet), [comparison](src/comparison.stet) |
-| The counts and weights that a trial keeps are those of its nodes' votes, counting a share from when it's saved. | [tally](src/tally.stet), [trial](src/trial.stet) |
-| In every line of `curve`, the two weights differ by exactly the margin, even after rounding. | [plot](src/plot.stet) |
-| At each of a curve's moments, every trial's five counts add up to the number of nodes. Each mean is of as many values as there are trials, and is exact until it's rounded, halves up. | [plot](src/plot.stet), [statistics](src/statistics.stet) |
-| Pausing a trial changes nothing in its simulation but the time that's shown, and draws no random number. | [simulation](src/simulation.stet) |
-| `compare --csv` and `curve` each print a header, and then nothing but the lines of the experiment that they last ran. Each has printed and flushed every earlier experiment before it builds a graph, begins the next or ends. | [main](src/main.stet) |
+| The votes that `--margin` deals add up to the margin. Each verdict in `compare`'s table or CSV is the true result for the margin beside it, or `none`. | [experiment](src/experiment.stet), [comparison](src/comparison.stet) |
+| A trial's running counts and weights always match its nodes' votes. | [tally](src/tally.stet), [trial](src/trial.stet) |
+| In every line of `curve`, the two weights differ by exactly the margin, even when they're means rounded to four decimals. | [plot](src/plot.stet) |
+| At each of a curve's moments, every trial's five counts add up to the number of nodes. Each mean has as many values as there are trials, and is exact until it's rounded, halves up. | [plot](src/plot.stet), [statistics](src/statistics.stet) |
+| Pausing a trial, as `curve` does at each moment, changes nothing in its simulation but the time that's shown, and draws no random number. | [simulation](src/simulation.stet) |
+| `compare --csv` and `curve` print a header, then each experiment's lines, and nothing else. They write out each experiment before they start any more work, or end. | [main](src/main.stet) |
 | No standard graph is built with more than 1000000 nodes, nor a complete one with more than 4000. No experiment has more than 1000000 trials, nor a curve more than 1000000 steps times trials. | [main](src/main.stet) |
-| A command that's refused for its files or its margins has printed nothing, and built no standard graph. | [main](src/main.stet) |
+| A command that's refused for its files or its margins has printed nothing on standard output, and built no standard graph. | [main](src/main.stet) |
 
 **Where the proofs stop.**
-- They take it that a node saves each step all at once before it sends anything, and never loses what it
-  saved. They also take it that the collector never crashes, and that no message is forged or corrupted.
-- They begin with the votes and contacts that were read. Reading them from a file, adding up what was rounded
-  off them, building the standard graphs and choosing which graphs and margins to compare are only tested.
-- For `compare` they end at the cells. Writing the table's margin with its sign, laying the cells out and
-  printing the table are only tested. So are the exit codes, and the rest of what `run` prints.
-- For `curve` they end at the cells too. Spacing the moments, writing a number's digits, putting each count
-  in its column, `weight_error`, `settled` and `certified` are only tested.
-- They don't say that a result is ever reached, or that the program never runs out of memory or panics.
-  Indexes and sums that aren't proved safe are checked as it runs, and so are the options' ranges.
+- **Faults.** They assume that a node saves each step all at once before it sends anything, and never loses
+  what it saved. They also assume that the collector never crashes, and that no message is forged or corrupted.
+- **Reading a file** is only tested. That includes turning each vote's digits into a number, passing it to the
+  rounding, and adding up what was rounded off. The rules above about the result before rounding rely on that sum.
+- **Setting up `compare` and `curve`** is only tested: choosing the graphs and margins, building the standard
+  graphs, and passing a file's votes and links on to its trials. For `run`, that last step is proved.
+- **Printing** is only tested, apart from what the table above says. That includes the digits, signs and layout,
+  that no line is missing, and the exit codes.
+- **Measurements** are only tested: every time that's reported, `weight_error`, `settled` and `certified`.
+  So is that each count and weight in a line of `curve` comes from the right trials and moment, and goes in
+  the right column.
+- **Finishing.** They don't say that a result is ever reached, or that the program never runs out of memory or
+  panics. Indexes and sums that aren't proved safe are checked as it runs, and so are the options' ranges.
 
 **Only tested:**
 - A result is reached on every standard graph, through every kind of fault, even with a margin of one.
