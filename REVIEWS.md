@@ -38,3 +38,42 @@ Each of these follows from a rule or a gap that README.md or NOTES.md names. The
 
 Harmless, though not quite as documented: a file name that isn't UTF-8 has its bad bytes replaced in the
 CSV, and a full disk gives a message and exit code 101, which README.md doesn't list.
+
+## 2027-01-08, of b8ae54d (a second look, where the first didn't)
+**One bug, of speed. No wrong answer, lost data or panic.**
+
+### Bug: many short trials on a large complete graph take minutes
+- **Input:** `curve --graph complete --nodes 4000 --margin 0 --max-time 1 --trials 20000`, for a smooth curve of
+  the first cancellations. It's within every limit.
+- **Right:** some 15 to 20 s on four cores. README.md says that the work grows as nodes × time, and with
+  `--graph random`, which has as many nodes waking as often, it takes 13 s.
+- **What it did:** it took 170 s. With 1,000, 2,000 and 4,000 nodes it takes 9, 48 and 170 s, which is about the
+  square of the size, where `random` takes 3, 7 and 13 s. Even with `--max-time 1e-9`, when next to nothing
+  happens, 1,000 trials take 9 s. The default of 25 trials takes under a second, so few users will meet it.
+
+### What was tried
+- 500 random files of whole numbers, with negative seeds, delays from 1e-100 to 10, and up to 99% repeats:
+  - All three commands, with and without `--trace`, `--csv` and `--each`, printed just what 57d8c7b does, which
+    is from before decimals, and had its exit codes.
+  - In their traces, 2.8 million events in all, nothing arrived unsent, no node that was down sent or received,
+    only contacts met, a repeated offer or answer never changed, and the summary's counts were right.
+  - The table's medians, percentiles and `?` agreed with the CSV.
+- An ideal model in Python, with no messages, against the nearly perfect network: 4,000 trials each on five graphs
+  of 16 nodes, at three margins. Mean settling times and weights all agreed within two standard errors.
+- Longer runs at the limits. A million nodes to time 20 took about 0.6 GB a core, and a complete graph of 4000 to
+  time 14,000 took 1.2 GB. Files of a million nodes with their links reversed, first or all on one hub, or with
+  CR endings, and a file of two million repeated links, were each read in under a second.
+- A file replaced during a comparison, given twice, or joined to itself; a closed standard input; options that are
+  repeated, misplaced or in forms such as `4,5`, `1e2`, `10%`, `-0` and `nan`; and README.md's times under heavy loss.
+
+### For the owner to decide
+These are in addition to the six above.
+
+1. **A huge `--delay` uses up the machine's memory, with no warning.** `run examples/two-labs.txt --delay 1e9`
+   grows by about 1 GB a second. With `1e100`, which is allowed, it had all 24 GB and was killed after 26 s.
+   With `1e4` it finishes in 18 s and 15 MB. README.md names running out of memory as a gap, but not this way to it.
+2. **More on point 4 above.** For the ring of 100,000, `weight_error` is 16 with no faults, 14 with only the default
+   crashes, 30 with only the default delay, and 38 with only the default loss. So `--loss 0` alone won't cure it.
+
+Harmless: a file named `ring` has the same label as the standard ring, so their rows can't be told apart by name.
+A no-break space is part of a name, so one after a link's last name gives the puzzling "c  has no vote".
