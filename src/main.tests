@@ -226,6 +226,21 @@ test "only the complete graph is limited to 4000 nodes" with scenarios {
   })
 }
 
+fn expect_delay_refused(answer: CommandResult) {
+  expect answer.exit_code == 2 and answer.stdout == ""
+  expect "--delay --max-time 2000000".words().all(word => answer.stderr.words().has(word))
+}
+
+test "a delay that would pile up too many messages is refused" with scenarios {
+  command = each(
+    "run - --delay 500001",
+    "compare --graph ring --nodes 4 --nodes 1000 --margin 1 --trials 1 --delay 1e9 --max-time 2001 --csv",
+  )
+  with_tool(() => {
+    expect_delay_refused(run_command(command, input: file_of(["2", "-1", "1", "-1"])))
+  })
+}
+
 test "run replays a file's trial from the seed in the CSV" with scenarios {
   with_tool(() => {
     listing = run_command("compare pair --trials 2 --csv").stdout
