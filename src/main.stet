@@ -23,6 +23,23 @@ claim before Plot.measure(moments: times, trials: count) {
   count <= 1_000_000 and (times.size - 1) * count <= 1_000_000
 }
 
+// No trial is run with a delay that would pile up too many messages before it's stopped.
+spec fn is_delay_safe(nodes: Size, delay: F64, stop: F64) -> Bool {
+  F64(nodes) * min(delay, stop) <= 2_000_000.0
+}
+
+claim before story.tell(trial: told, limit: stop) {
+  is_delay_safe(told.simulation.group.members.size, told.simulation.conditions.delay, stop)
+}
+
+claim before Row.measure(experiment: chosen, conditions: network, limit: stop) {
+  is_delay_safe(chosen.group.members.size, network.delay, stop)
+}
+
+claim before Plot.measure(experiment: chosen, conditions: network, moments: times) {
+  times.last() is some(stop) and is_delay_safe(chosen.group.members.size, network.delay, stop)
+}
+
 fn name_of(file: cli.FileOrDash) -> Text {
   if file.path() is none { "standard input" } else { "{file.text()}" }
 }

@@ -39,7 +39,7 @@ type Cause = node_wakes | collector_wakes | message_arrives | node_fails | node_
 
 pub type Simulation {
   pub readonly group: read Group,
-  conditions: Conditions,
+  pub readonly conditions: Conditions,
   rng: random.Rng,
   pub readonly network: Network,
   health: List<Health>,
