@@ -31,6 +31,7 @@
 14. Every line of means counts every trial, and every node in it, once.
 15. A file of whole numbers gives exactly the output that it gave before votes could have decimals.
 16. Rounding treats plus and minus alike.
+17. No trial is run whose nodes, times the smaller of `--delay` and `--max-time`, come to more than 2000000.
 
 ## Other rules that a user would notice
 - The collector only counts heads: how many nodes hold weight for each side, and how the others lean. If
@@ -71,7 +72,8 @@
   link for each node. It's drawn once from `--seed`, and shared by the trials.
 - An experiment is finished once its lines are written, which is straight after its last trial. A stop
   during that write, as when a pipe's reader has stalled, can leave part of it, and part of a line.
-- A size beyond a limit, or a mistake in a curve's moments, is refused before any file is read.
+- Too many `--nodes`, `--trials` or `--steps`, or a mistake in a curve's moments, is refused before any file
+  is read. The limit on the delay is checked once they're read, before a graph's margins or its rounding.
 - Every experiment uses the same trial seeds, so a comparison's rows, or two curves, aren't independent
   samples.
 - A file's name goes into the CSV as it was given, even if a spreadsheet would take it for a formula.

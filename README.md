@@ -80,7 +80,7 @@ every trial as CSV:
     tmp/main compare --graph ring --nodes 16 --nodes 32 --nodes 64 --margin 1 --trials 100 --csv
 
 `--nodes` and `--trials` are each at most 1000000. The complete graph has at most 4000 nodes, even when it
-comes by default, so for a larger size choose the other graphs with `--graph`. Your own file has no limit.
+comes by default, so for a larger size choose the other graphs with `--graph`. Your own file may be larger.
 Near the limits, allow about 1 GB of memory for each core, since trials run side by side.
 
 The rows of a comparison share their trial seeds, so they aren't independent samples. Similar graphs can
@@ -138,6 +138,10 @@ commands take these options. For a nearly perfect network, use
 | `--max-time` | none | when to give up on a trial. `curve` requires it |
 | `--seed` | 1 | the same seed gives the same output |
 
+Nodes go on sending while their messages travel, so a long delay fills the memory with messages. **The number
+of nodes, times the smaller of `--delay` and `--max-time`, is at most 2000000.** With no `--max-time`, that's the
+nodes times `--delay`. A command is refused if any of its graphs or files is beyond that.
+
 The exit code is 0 if every trial was certified, 1 if one ran out of time, and 2 for a mistake in the
 input. For `curve`, running out of time is no failure, and the code is 0.
 
@@ -170,7 +174,8 @@ repeats and crashes:
 | Pausing a trial, as `curve` does at each moment, changes nothing in its simulation but the time that's shown, and draws no random number. | [simulation](src/simulation.stet) |
 | `compare --csv` and `curve` print a header, then each experiment's lines, and nothing else. They write out each experiment before they start any more work, or end. | [main](src/main.stet) |
 | No standard graph is built with more than 1000000 nodes, nor a complete one with more than 4000. No experiment has more than 1000000 trials, nor a curve more than 1000000 steps times trials. | [main](src/main.stet) |
-| A command that's refused for its files or its margins has printed nothing on standard output, and built no standard graph. | [main](src/main.stet) |
+| No trial is run whose nodes, times the smaller of its delay and its time limit, come to more than 2000000. | [main](src/main.stet) |
+| A command that's refused for its files, its margins or its delay has printed nothing on standard output, and built no standard graph. | [main](src/main.stet) |
 
 **Where the proofs stop.**
 - **Faults.** They assume that a node saves each step all at once before it sends anything, and never loses

@@ -3,6 +3,7 @@
 import csv
 import random
 import unicode
+import ./backlog { is_within_limit }
 import ./census { Verdict }
 import ./experiment { Experiment, Measurement, are_verdicts_true, does_margin_fit, percentile }
 import ./group { Group, InvalidGroup, is_result_as_written }
@@ -57,10 +58,12 @@ pub type Series { pub readonly label: Text, graph: Graph, pub readonly margins: 
   claim every margin in @margins { does_margin_fit(margin, @graph.size()) }
   claim if @graph is :own(group) and @margins.has(none) { is_result_as_written(group) }
 
-fn Series.new(label: Str, graph: Graph, margins: [Int]) -> Series {
+fn Series.new(label: Str, graph: Graph, margins: [Int], growth_time: F64) -> Series {
   proved require if graph is :standard(:complete, nodes) { nodes <= 4000 }
+  claim if succeeds { is_within_limit(result.graph.size(), growth_time) }
 
   size = graph.size()
+  backlog.check(label, size, growth_time)
   if margins.first_where(margin => not (-size <= margin <= size)) is some(margin) {
     fail InvalidGroup {
       reason: "{label}: {size.with_noun("node", "nodes")} can't have a margin of {margin}",
@@ -77,6 +80,7 @@ fn Series.new(label: Str, graph: Graph, margins: [Int]) -> Series {
 }
 
 pub fn Series.build_group(self, seed: Int) -> Group {
+  claim result.members.size == @graph.size()
   claim every margin in @margins { does_margin_fit(margin, result.members.size) }
   claim if @margins.has(none) { is_result_as_written(result) }
 
@@ -89,11 +93,17 @@ pub fn Series.build_group(self, seed: Int) -> Group {
   }
 }
 
-// Lists the user's own groups, and then the standard graphs. It fails if any margin is impossible,
-// or if rounding would change an experiment's result.
-pub fn plan(request: Selection, supplied: [(Text, Group)]) -> List<Series> {
+// Lists the user's own groups, and then the standard graphs. It fails if any graph would pile up
+// too many messages, if any margin is impossible, or if rounding would change a result.
+pub fn plan(request: Selection, supplied: [(Text, Group)], growth_time: F64) -> List<Series> {
+  claim if succeeds {
+    every each in result { is_within_limit(each.graph.size(), growth_time) }
+  }
+
   var planned = List<Series>()
-  for (label, group) in supplied { planned.push(Series(label, :own(group), request.margin)) }
+  for (label, group) in supplied {
+    planned.push(Series(label, :own(group), request.margin, growth_time))
+  }
 
   wants_every_shape =
     request.graph.is_empty() and (supplied.is_empty() or not request.nodes.is_empty())
@@ -107,7 +117,7 @@ pub fn plan(request: Selection, supplied: [(Text, Group)]) -> List<Series> {
         request.margin
       }
 
-      planned.push(Series(shape.name, :standard(shape, size), margins))
+      planned.push(Series(shape.name, :standard(shape, size), margins, growth_time))
     }
   }
 

@@ -4,7 +4,7 @@ import ./trial { Outcome }
 const no_options = Selection { graph: [], nodes: [], margin: [] }
 
 fn planned(request: Selection, supplied: [(Text, Group)] = []) -> List<Text> {
-  plan(request, supplied).flat_map(series => series.margins.map(margin => {
+  plan(request, supplied, 1.0).flat_map(series => series.margins.map(margin => {
     group = series.build_group(1)
     experiment = Experiment(series.label, group, margin)
     "{experiment.label} {experiment.group.members.size} {experiment.total()}"
@@ -36,6 +36,7 @@ test "a margin can't be larger than the group" {
   expect plan(
     Selection { ..request, margin: [1, each(4, -4, Int.min_value())] },
     supplied,
+    1.0,
   ) fails InvalidGroup { .. }
 }
 

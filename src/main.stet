@@ -3,6 +3,7 @@
 import cli
 import io
 import system
+import ./backlog { is_within_limit }
 import ./comparison { Row }
 import ./experiment { Experiment }
 import ./group { Group, InvalidGroup, written_total }
@@ -24,20 +25,17 @@ claim before Plot.measure(moments: times, trials: count) {
 }
 
 // No trial is run with a delay that would pile up too many messages before it's stopped.
-spec fn is_delay_safe(nodes: Size, delay: F64, stop: F64) -> Bool {
-  F64(nodes) * min(delay, stop) <= 2_000_000.0
-}
-
 claim before story.tell(trial: told, limit: stop) {
-  is_delay_safe(told.simulation.group.members.size, told.simulation.conditions.delay, stop)
+  is_within_limit(told.simulation.group.members.size, min(told.simulation.conditions.delay, stop))
 }
 
 claim before Row.measure(experiment: chosen, conditions: network, limit: stop) {
-  is_delay_safe(chosen.group.members.size, network.delay, stop)
+  is_within_limit(chosen.group.members.size, min(network.delay, stop))
 }
 
 claim before Plot.measure(experiment: chosen, conditions: network, moments: times) {
-  times.last() is some(stop) and is_delay_safe(chosen.group.members.size, network.delay, stop)
+  times.last() is some(stop)
+    and is_within_limit(chosen.group.members.size, min(network.delay, stop))
 }
 
 fn name_of(file: cli.FileOrDash) -> Text {
@@ -75,6 +73,7 @@ fn run(options: Options, file: cli.FileOrDash, is_traced: Bool) -> u8 {
   claim before Trial.new(voters, _, _) { read_group(file) returned voters }
 
   group = read_group(file)
+  backlog.check(name_of(file), group.members.size, options.growth_time())
   group.check_rounding(name_of(file))
   var trial = Trial(group, options.conditions(), options.seed)
   story.tell(edit trial, group, options.time_limit(), is_traced, line => {
@@ -121,7 +120,7 @@ fn compare(options: Options, files: [cli.FileOrDash], request: Selection, is_csv
   }
 
   supplied = files.map(file => ("{file.text()}", read_group(file)))
-  planned = comparison.plan(request, supplied)
+  planned = comparison.plan(request, supplied, options.growth_time())
   if is_csv { print_now(comparison.csv_header) }
 
   var rows = List<Row>(), is_all_certified = true
@@ -171,7 +170,7 @@ fn curve(options: Options, files: [cli.FileOrDash], request: Selection, how: Cur
   }
 
   supplied = files.map(file => ("{file.text()}", read_group(file)))
-  planned = comparison.plan(request, supplied)
+  planned = comparison.plan(request, supplied, options.growth_time())
   moments = how.moments(options.time_limit())
   print_now(plot.header(how.each))
 

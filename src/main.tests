@@ -211,6 +211,7 @@ test "the help gives the limits" with scenarios {
     ("--nodes", "1 to 1000000)"),
     ("--nodes", "at most 4000 for complete"),
     ("--trials", "1 to 1000000)"),
+    ("--delay", "--max-time, at most 2000000)"),
   )
   with_tool(() => {
     help = run_command("compare --help").stdout
@@ -235,9 +236,31 @@ test "a delay that would pile up too many messages is refused" with scenarios {
   command = each(
     "run - --delay 500001",
     "compare --graph ring --nodes 4 --nodes 1000 --margin 1 --trials 1 --delay 1e9 --max-time 2001 --csv",
+    "run - --delay 1e9",
+    "run - --delay 500001 --max-time 1e100",
+    "curve --graph ring --nodes 100000 --delay 1000 --max-time 1000",
+    "curve - --graph ring --nodes 2 --delay 1e9 --max-time 500001",
+    "compare pair - --margin 1 --delay 500001 --csv",
+    "compare --delay 55556",
   )
   with_tool(() => {
     expect_delay_refused(run_command(command, input: file_of(["2", "-1", "1", "-1"])))
+  })
+}
+
+test "a delay has no limit if the trials stop early" with scenarios {
+  with_tool(() => {
+    expect run_command("run pair --delay 1e100 --max-time 9").exit_code == 1
+    expect run_command("compare pair --delay 1e100 --max-time 9").exit_code == 1
+    expect run_command("curve pair --delay 1e100 --max-time 9").exit_code == 0
+  })
+}
+
+test "a file's delay is refused before its rounding" with scenarios {
+  command = each("run", "compare", "curve")
+  with_tool(() => {
+    input = file_of(["0.4", "0.3"])
+    expect_delay_refused(run_command("{command} - --delay 1e9 --max-time 1e9", input: input))
   })
 }
 
@@ -271,7 +294,7 @@ test "compare stops each trial at --max-time, and exits with 1 if even one is cu
 test "a random graph is drawn from --seed" with scenarios {
   seed = each(1, 2)
   request = Selection { graph: [:random], nodes: [12], margin: [2], trials: 1 }
-  series = comparison.plan(request, [])[0]
+  series = comparison.plan(request, [], 1.0)[0]
   group = series.build_group(seed)
   expect group != series.build_group(seed + 1)
   with_tool(() => {

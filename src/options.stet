@@ -69,10 +69,11 @@ pub data Options {
   seed: Int = 1,               // the same seed gives the same run
   loss: Chance = 0.1,          // the chance that a message is lost
   duplication: Chance = 0.05,  // the chance that a message is sent twice
-  delay: Span = 0.05,          // a message's mean travel time
-  crash_rate: Chance = 0.01,   // crashes per node in a unit of time, while a node is up
-  downtime: Span = 2.0,        // the mean time that a crashed node stays down
-  max_time: Span?,             // give up on a trial at this time
+  // a message's mean travel time (nodes times the smaller of this and --max-time, at most 2000000)
+  delay: Span = 0.05,
+  crash_rate: Chance = 0.01,  // crashes per node in a unit of time, while a node is up
+  downtime: Span = 2.0,       // the mean time that a crashed node stays down
+  max_time: Span?,            // give up on a trial at this time
   command: Command,
 }
   where command is not :curve(_, _, _) or max_time is not none,
@@ -124,3 +125,6 @@ pub fn Options.conditions(self) -> Conditions {
 pub fn Options.time_limit(self) -> F64 {
   if @max_time is some(limit) { limit } else { F64.infinity() }
 }
+
+// For how long a trial's messages can go on piling up.
+pub fn Options.growth_time(self) -> F64 { min(@delay, @time_limit()) }
