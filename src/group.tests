@@ -32,8 +32,7 @@ test "each mistake is explained" {
   expect refusal("vote \u{1b}[2J 1") == "line 1: a name can't have control characters"
   expect refusal(each("vote a", "link a b c", "edge a b"))
     == "line 1: expected `vote NAME NUMBER` or `link NAME NAME`"
-  expect refusal("vote a 9223372036854775808")
-    == "line 1: a vote has to be a whole number that fits in 64 bits"
+  expect refusal("vote a 9223372036854775808") == "line 1: a vote has to fit in 64 bits"
   expect refusal("vote a 9223372036854775807.5")
     == "line 1: a vote has to fit in 64 bits once it's rounded"
   expect refusal("vote a 1,5")

@@ -720,6 +720,20 @@ test "a file is refused, before anything is printed, if rounding would change it
   })
 }
 
+test "the refusal ends with the smallest power of ten that keeps the result" with scenarios {
+  command = each("run -", "compare - --csv", "curve - --max-time 1")
+  (votes, advice) = each(
+    ("100.4 -100.1 0.12345678901234568", "Multiply them all by 10 to keep the result"),
+    ("0.004 0.004 0.004 -0.006000000000000001", "Multiply them all by 1000 to keep the result"),
+    ("92233720368547759 -92233720368547759 0.04", "No power of ten can keep the result in 64 bits"),
+  )
+  with_tool(() => {
+    answer = run_command(command, input: file_of(votes.words().map(vote => "{vote}")))
+    expect answer.exit_code == 2 and answer.stdout == ""
+    expect answer.stderr.ends_with(". {advice}\n")
+  })
+}
+
 const readme: [u8] = embed "../README.md"
 const two_labs: [u8] = embed "../examples/two-labs.txt"
 
