@@ -146,3 +146,57 @@ test "the 18th decimal can decide the result, even among the largest votes" {
   expect does_pass_rounding(tie + ["{ahead}0.5", "{behind}0.499999999999999999"])
   expect not does_pass_rounding(tie + ["{ahead}0.5", "{behind}0.25", "{behind}0.25"])
 }
+
+// Multiplies a vote as its author would, by moving the point.
+fn with_point_moved(vote: Str, places: Size) -> Text {
+  (whole, decimals) = vote.cut('.')
+  digits = (decimals else "").pad_end(places + 1, '0')
+  "{whole}{digits[..places]}.{digits[places..]}"
+}
+
+// Returns none if a vote is too large, or rounding changes the result.
+fn accepted_total(votes: [Text]) -> i128? {
+  group = Group.parse(file_of(votes)) catch _ { return none }
+  group.check_rounding("file") catch _ { return none }
+  group.total()
+}
+
+fn advice_for(votes: [Text]) -> Text? {
+  Group.parse(file_of(votes)).check_rounding("file") catch e {
+    return "{e.reason.cut_last('.').1 else panic("the advice is the last sentence")}".trim()
+  }
+
+  none
+}
+
+type Magnitude = Int where it >= 0
+type Power = Int where 0 <= it <= 18
+
+// A vote of `count` times 10 to the minus `places`.
+data SmallVote { count: Quarters, places: Power }
+
+fn SmallVote.text(self) -> Text {
+  digits = @count.abs().zero_pad(@places + 1)
+  point = digits.size - @places
+  "{if @count < 0 { "-" } else { "" }}{digits[..point]}.{digits[point..].pad_end(1, '0')}"
+}
+
+// The large votes cancel, but limit how far the file can be multiplied.
+test "the advice gives the first power that's accepted, with the result as written, if any is" (
+  small: [SmallVote; 3],
+  large: Magnitude,
+  room: Power,
+) {
+  size = large / 10.pow(room)
+  votes = small.map(vote => vote.text()) + ["{size}", "-{size}"]
+  advice = advice_for(votes) else return
+  written = small.sum(vote => i128(vote.count) * 10.pow(18 - vote.places))
+  for power in 1..=25 {
+    total = accepted_total(votes.map(vote => with_point_moved(vote, power))) else continue
+    expect advice == "Multiply them all by 1{"0".repeat(power)} to keep the result"
+    expect total.sign() == written.sign()
+    return
+  }
+
+  expect advice == "No power of ten can keep the result in 64 bits"
+}
