@@ -1,12 +1,5 @@
 # Notes
 
-## Open question for the owner
-- **What should happen when rounding changes who wins?** Votes of 0.4, 0.4, 0.4 and -0.6 add up to +0.6, but
-  round to a total of -1. Rounding can also make a tie of a win (0.4 and 0.3), or a win of a tie (0.5, 0.5
-  and -1). Decimal votes are to be accepted and rounded, but running these would break rules 2 and 3, so
-  just such files are refused. If "the original total" may mean that of the rounded votes, the refusal can
-  go. Scaling the votes up would accept every file that fits, but would change the printed totals.
-
 ## Rules that must always hold
 1. The sum of all votes, including those in unfinished exchanges, never changes, whatever is lost,
    repeated or late, and whichever nodes crash.
@@ -32,6 +25,8 @@
 15. A file of whole numbers gives exactly the output that it gave before votes could have decimals.
 16. Rounding treats plus and minus alike.
 17. No trial is run whose nodes, times the smaller of `--delay` and `--max-time`, come to more than 2000000.
+18. Following the advice of a refusal for rounding always gets the file accepted, with the result of the votes
+    as they were written.
 
 ## Other rules that a user would notice
 - The collector only counts heads: how many nodes hold weight for each side, and how the others lean. If
@@ -47,6 +42,8 @@
   opposite is too large.
 - A file whose rounded total has another sign than its written one is refused, by `curve` too, and however
   short `--max-time` is. With `--margin` its votes aren't used, so each only has to be well formed and fit.
+- The power of ten that a refusal advises is at least 10, even where dividing would work, as it can for a tie.
+  It may leave decimals, and a larger power may be refused again.
 - A file's lines come in any order, and `#` begins a comment. A repeated link counts once. A second vote
   for a name, a link to itself or to a name with no vote, and an empty or disconnected graph are refused.
 - A line, and so a comment, ends at LF, CR LF, CR, VT, FF, U+0085, U+2028 or U+2029.

@@ -54,9 +54,9 @@ that's printed comes from the rounded votes.
 
 **A file is refused if rounding would change its result.** Votes of 0.4, 0.4, 0.4 and -0.6 add up to +0.6,
 but round to a total of -1, so the nodes would certify the wrong side. The same goes for a tie that would
-become a win, and a win that would become a tie. Multiply all the votes by a power of ten to make them
-whole, here 4, 4, 4 and -6, and nothing is rounded. `--margin` replaces a file's votes, so with it such a
-file is accepted.
+become a win, and a win that would become a tie. The refusal gives the smallest power of ten to multiply all
+the votes by, so that the file is accepted with its result as written. Here that's 10, for 4, 4, 4 and -6. If no
+power can do that in 64 bits, it says so. `--margin` replaces a file's votes, so with it such a file is accepted.
 
 ## Compare graphs and margins
 
@@ -181,7 +181,7 @@ repeats and crashes:
 - **Faults.** They assume that a node saves each step all at once before it sends anything, and never loses
   what it saved. They also assume that the collector never crashes, and that no message is forged or corrupted.
 - **Reading a file** is only tested. That includes turning each vote's digits into a number, passing it to the
-  rounding, and adding up what was rounded off. The rules above about the result before rounding rely on that sum.
+  rounding, and keeping what was rounded off. The rules above about the result before rounding rely on that.
 - **Setting up `compare` and `curve`** is only tested: choosing the graphs and margins, building the standard
   graphs, and passing a file's votes and links on to its trials. For `run`, that last step is proved.
 - **Printing** is only tested, apart from what the table above says. That includes the digits, signs and layout,
@@ -202,6 +202,8 @@ repeats and crashes:
   and none runs past `--max-time`. Its counts are those of `run`, and its means those of its `--each` lines.
 - A comparison or a curve that's stopped leaves its header and its finished experiments in a file or a pipe.
 - A request beyond a limit is refused with a message that gives the limit, and one at a limit is accepted.
+- A refusal for rounding advises the smallest power of ten that gets the file accepted, with its result as
+  written, and only says that there's none if none does.
 - A seed repeats its run, and the three examples of output above are what the commands print.
 
 To read the rules, start with [src/node.stet](src/node.stet) and [src/collector.stet](src/collector.stet).

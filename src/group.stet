@@ -1,14 +1,14 @@
 // A contact graph with a vote on each node, and the text that describes one.
 import graph
 import ./message { NodeId }
-import ./reading { Reading, units_in_one }
+import ./reading { Reading, max_decimals, units_in_one }
 
 pub data Member { name: Text, vote: Int, contacts: List<NodeId> = [] }
 
 // It's connected and not empty, or else it would have no majority to find.
 pub type Group {
   pub readonly members: List<Member>,
-  rounded_off: i128 = 0,  // The total as it was written, less that of the members, in units.
+  rounded_off: List<Int> = [],  // of each vote, in units, if they were read from a file
 }
 
 pub data InvalidGroup { reason: Text }
@@ -65,7 +65,9 @@ pub fn Group.total(self) -> i128 {
 }
 
 // The sum of the votes before they were rounded, in units.
-pub spec fn written_total(group: Group) -> Int { group.total() * units_in_one + group.rounded_off }
+pub spec fn written_total(group: Group) -> Int {
+  group.total() * units_in_one + group.rounded_off.sum()
+}
 
 pub spec fn is_result_as_written(group: Group) -> Bool {
   (group.total() > 0) == (written_total(group) > 0)
@@ -77,23 +79,49 @@ pub spec fn is_result_as_written(group: Group) -> Bool {
 // used.
 pub fn Group.check_rounding(self, name: Str) {
   claim succeeds == is_result_as_written(self)
-  claim if @rounded_off == 0 { succeeds }
+  claim if @rounded_off.sum() == 0 { succeeds }
 
   total = @total()
   written = @written_sign()
   if total.sign() == written { return }
 
   sum = if written > 0 { "more than 0" } else if written < 0 { "less than 0" } else { "exactly 0" }
+  advice = if @smallest_safe_factor() is some(factor) {
+    "Multiply them all by {factor} to keep the result"
+  } else {
+    "No power of ten can keep the result in 64 bits"
+  }
+
   fail InvalidGroup {
     reason: "{name}: rounding would change the result. The votes add up to {sum} as written, but to"
-      + " {total} once rounded. Multiply them all by a power of ten to make them whole",
+      + " {total} once rounded. {advice}",
   }
+}
+
+// The first power of ten that the written votes could be multiplied by, so that they'd fit and
+// rounding would keep their result. By the last one they're whole, so a larger one can't help.
+fn Group.smallest_safe_factor(self) -> Int? {
+  written = @written_sign()
+  for power in 1..=max_decimals {
+    factor = 10.pow(power)
+    var total: i128 = 0
+    for id, rounded_off in @rounded_off {
+      // A vote that's too large stays so at every later power.
+      scaled = try Reading { vote: @members[id].vote, rounded_off }.times(factor)
+      total += scaled.vote
+    }
+
+    if total.sign() == written { return factor }
+  }
+
+  none
 }
 
 // The written total may have too many units for an i128, so its whole part is kept apart.
 fn Group.written_sign(self) -> i128 {
-  whole = @total() + @rounded_off.floor_div(units_in_one)
-  if whole != 0 { whole.sign() } else { @rounded_off.floor_mod(units_in_one).sign() }
+  rounded_off = @rounded_off.sum(units => i128(units))
+  whole = @total() + rounded_off.floor_div(units_in_one)
+  if whole != 0 { whole.sign() } else { rounded_off.floor_mod(units_in_one).sign() }
 }
 
 pub fn Group.link_count(self) -> Int { @members.sum(member => member.contacts.size) / 2 }
@@ -123,7 +151,7 @@ fn with_lf_endings(take text: Text) -> Text {
 pub fn Group.parse(text: Str) -> Group {
   var ids = Map<Text, NodeId>()
   var votes = List<(Text, Int)>()
-  var rounded_off: i128 = 0
+  var rounded_off = List<Int>()
   var named_links = List<(Int, Text, Text)>()
   for index, line in with_lf_endings(text).lines() {
     match line.cut('#').0.words().list() {
@@ -137,7 +165,7 @@ pub fn Group.parse(text: Str) -> Group {
         written = Reading.parse(number) catch e { fail invalid_line(index, e.reason) }
         ids[name] = votes.size
         votes.push((name, written.vote))
-        rounded_off += written.rounded_off
+        rounded_off.push(written.rounded_off)
       }
       ["link", first, second] => named_links.push((index, first, second))
       else => fail invalid_line(index, "expected `vote NAME NUMBER` or `link NAME NAME`")

@@ -200,3 +200,24 @@ test "the advice gives the first power that's accepted, with the result as writt
 
   expect advice == "No power of ten can keep the result in 64 bits"
 }
+
+test "the advice can be any power up to the 18th" {
+  power = each(1..=18)
+  vote = SmallVote { count: each(1, -1), places: power }
+  expect advice_for([vote.text()]) == "Multiply them all by 1{"0".repeat(power)} to keep the result"
+}
+
+test "the advice needn't make the votes whole, even if the next power would fail" {
+  votes: List<Text> = ["0.054", "0.054", "0.054", "-0.1615"]
+  expect advice_for(votes) == "Multiply them all by 10 to keep the result"
+  expect accepted_total(votes.map(vote => with_point_moved(vote, 2))) is none
+}
+
+test "the advice goes to the very ends of 64 bits" {
+  ten = "Multiply them all by 10 to keep the result"
+  no_power = "No power of ten can keep the result in 64 bits"
+  expect advice_for(["922337203685477580.749", "-922337203685477580.6"]) == ten
+  expect advice_for(["922337203685477580.75", "-922337203685477580.6"]) == no_power
+  expect advice_for(["-922337203685477580.849", "922337203685477580.6"]) == ten
+  expect advice_for(["-922337203685477580.85", "922337203685477580.6"]) == no_power
+}

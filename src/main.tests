@@ -715,7 +715,7 @@ test "a file is refused, before anything is printed, if rounding would change it
     write_file("close", file_of(votes.words().map(vote => "{vote}")))
     expect run_command("{command} close") == refused(
       "close: rounding would change the result. The votes add up to {written} as written, but to"
-        + " {rounded} once rounded. Multiply them all by a power of ten to make them whole"
+        + " {rounded} once rounded. Multiply them all by 10 to keep the result"
     )
   })
 }

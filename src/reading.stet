@@ -1,7 +1,7 @@
 // A vote as it's written, and the whole number that it rounds to. It's worked out in whole numbers,
 // because a float would lose the last digits.
 
-const max_decimals = 18
+pub const max_decimals = 18
 pub const units_in_one = 1_000_000_000_000_000_000
 
 // The written number is `vote` plus `rounded_off` units.
@@ -9,7 +9,7 @@ pub data Reading { vote: Int, rounded_off: Int = 0 }
 
 pub table InvalidReading | reason: Str {
   malformed              | "a vote has to be a number such as 3 or -1.25, with at most 18 decimals"
-  too_large              | "a vote has to be a whole number that fits in 64 bits"
+  too_large              | "a vote has to fit in 64 bits"
   too_large_rounded      | "a vote has to fit in 64 bits once it's rounded"
 }
 
@@ -33,6 +33,12 @@ pub fn Reading.parse(text: Str) -> Reading {
   // `whole` has no sign in -0.5.
   units = i128(whole) * units_in_one + if text.starts_with("-") { -fraction } else { fraction }
   round(units) else fail InvalidReading.too_large_rounded
+}
+
+// The reading of `factor` times the written number, or none if that doesn't fit in 64 bits.
+pub fn Reading.times(self, factor: Int) -> Reading? {
+  units = i128(@vote) * units_in_one + @rounded_off
+  round(try units.checked_mul(factor))
 }
 
 // Halves go away from zero. Returns none if the whole number doesn't fit in 64 bits.

@@ -25,5 +25,5 @@ for command in run compare curve; do
   "$PROGRAM" "$command" close --max-time 1 > out 2> errors || code=$?
   test "$code" = 2
   test ! -s out
-  grep -q 'rounding would change the result' errors
+  grep -q 'rounding would change the result.* No power of ten can keep the result in 64 bits$' errors
 done
