@@ -1,3 +1,4 @@
+import sim
 import ./census { Verdict }
 import ./samples { line_of, stormy }
 import ./shape { Shape }
@@ -42,6 +43,25 @@ test "watching runs the trials that measuring does" {
 }
 
 fn is_by(time: F64?, moment: F64) -> Bool { time is some(at) and at <= moment }
+
+// A line has the fewest links that a group can have.
+test "setting up a trial takes no more memory than on a line, whatever the links and the names" {
+  size = 100
+  links = List.filled_by(size - 1, id => (Size(id), Size(id + 1)))
+  named = Group(List.filled_by(size, id => ("{"n".repeat(1000)}{id}", 0)), links)
+  group = each(List.filled(1, named) + Shape.all.map(shape => group_of(shape, size)))
+  margin: Int? = each(none, 0)
+  expect setup_bytes(group, margin) == setup_bytes(group_of(:line, size), margin)
+}
+
+// For a trial of `compare` and one of `curve`, which end before their first steps.
+fn setup_bytes(group: Group, margin: Int?) -> (Int, Int) {
+  experiment = Experiment("any", group, margin)
+  (
+    sim.bytes_allocated(() => { _ = experiment.measure(stormy, 1e-100, 1, 1) }),
+    sim.bytes_allocated(() => { _ = experiment.watch(stormy, [1e-100], 1, 1) }),
+  )
+}
 
 test "each trial deals the same votes to different nodes" {
   group = group_of(:ring, 20)
