@@ -66,12 +66,12 @@ fn setup_bytes(group: Group, margin: Int?) -> (Int, Int) {
 test "each trial deals the same votes to different nodes" {
   group = group_of(:ring, 20)
   experiment = Experiment("ring", group, 2)
-  (first, second) = (experiment.deal(1).votes(), experiment.deal(2).votes())
+  (first, second) = (experiment.deal(1).votes, experiment.deal(2).votes)
   expect first != second and first.sorted() == second.sorted() and first.sum() == 2
 }
 
 test "without a margin, the votes stay where they were put" {
-  expect Experiment("own", line_of([5, 0, -2]), none).deal(1).votes() == [5, 0, -2]
+  expect Experiment("own", line_of([5, 0, -2]), none).deal(1).votes == [5, 0, -2]
 }
 
 test "a percentile counts unfinished trials as the slowest" {

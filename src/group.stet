@@ -3,13 +3,16 @@ import graph
 import ./message { NodeId }
 import ./reading { Reading, max_decimals, units_in_one }
 
-pub data Member { name: Text, vote: Int, contacts: List<NodeId> = [] }
+pub data Member { name: Text, contacts: List<NodeId> = [] }
 
 // It's connected and not empty, or else it would have no majority to find.
 pub type Group {
-  pub readonly members: List<Member>,
+  // Every trial has its own votes, but shares these, since there may be millions of links.
+  pub readonly members: Frozen<List<Member>>,
+  pub readonly votes: List<Int>,
   rounded_off: List<Int> = [],  // of each vote, in units, if they were read from a file
 }
+  claim @rounded_off.size <= @votes.size == @members.size
 
 pub data InvalidGroup { reason: Text }
 
@@ -19,7 +22,7 @@ pub fn Group.new(votes: [(Text, Int)], links: [(NodeId, NodeId)]) -> Group {
 
   if votes.is_empty() { fail InvalidGroup { reason: "there are no votes" } }
 
-  var members = votes.map(((name, vote)) => Member { name, vote })
+  var members = votes.map(((name, _)) => Member { name })
   var islands = graph.UnionFind()
   for (a, b) in links {
     members[a].contacts.push(b)
@@ -38,10 +41,8 @@ pub fn Group.new(votes: [(Text, Int)], links: [(NodeId, NodeId)]) -> Group {
     members[id].contacts.dedup()
   }
 
-  Group { members }
+  Group { members: Frozen.of(members), votes: votes.map(((_, vote)) => vote) }
 }
-
-pub fn Group.votes(self) -> List<Int> { @members.map(member => member.vote) }
 
 pub spec fn have_same_contacts(a: Group, b: Group) -> Bool {
   a.members.size == b.members.size
@@ -50,18 +51,18 @@ pub spec fn have_same_contacts(a: Group, b: Group) -> Bool {
 
 pub fn Group.with_votes(self, votes: [Int]) -> Group {
   require votes.size == @members.size
-  claim result.members.map(member => member.vote) == votes
+  claim result.votes == votes
   claim result.total() == votes.sum()
   claim have_same_contacts(result, self)
   claim is_result_as_written(result)
 
-  Group { members: List.filled_by(votes.size, id => Member { ..@members[id], vote: votes[id] }) }
+  Group { members: @members, votes }
 }
 
 pub fn Group.total(self) -> i128 {
-  claim result == @members.sum(member => member.vote)
+  claim result == @votes.sum()
 
-  @members.sum(member => i128(member.vote))
+  @votes.sum(vote => i128(vote))
 }
 
 // The sum of the votes before they were rounded, in units.
@@ -107,7 +108,7 @@ fn Group.smallest_safe_factor(self) -> Int? {
     var total: i128 = 0
     for id, rounded_off in @rounded_off {
       // A vote that's too large stays so at every later power.
-      scaled = try Reading { vote: @members[id].vote, rounded_off }.times(factor)
+      scaled = try Reading { vote: @votes[id], rounded_off }.times(factor)
       total += scaled.vote
     }
 
@@ -154,6 +155,8 @@ pub fn Group.parse(text: Str) -> Group {
   var rounded_off = List<Int>()
   var named_links = List<(Int, Text, Text)>()
   for index, line in with_lf_endings(text).lines() {
+    invariant rounded_off.size == votes.size
+
     match line.cut('#').0.words().list() {
       [] => {}
       ["vote", name, number] => {

@@ -4,11 +4,12 @@ test "lines come in any order, with comments, blanks and repeated links" {
   group = Group.parse(
     "\u{feff}link a b # friends\r\n\r\nvote a +3\n\tvote  b -5\nlink b a\nvote c 0\nlink c b"
   )
-  expect group.members == [
-    Member { name: "a", vote: 3, contacts: [1] },
-    Member { name: "b", vote: -5, contacts: [0, 2] },
-    Member { name: "c", vote: 0, contacts: [1] },
+  expect group.members.value == [
+    Member { name: "a", contacts: [1] },
+    Member { name: "b", contacts: [0, 2] },
+    Member { name: "c", contacts: [1] },
   ]
+  expect group.votes == [3, -5, 0]
   expect group.total() == -2 and group.link_count() == 2
 }
 
@@ -68,11 +69,11 @@ test "a file is accepted just if it's connected, with the votes and links that i
 
   for id, member in Group.parse(text).members {
     contacts = [0, 1, 2, 3].filter(other => links.has((id, other)) or links.has((other, id)))
-    expect (member.name, member.vote) == ("n{id}", votes[id])
+    expect member.name == "n{id}"
     expect member.contacts.map(other => Int(other)) == contacts
   }
 
-  expect Group.parse(text).votes() == votes
+  expect Group.parse(text).votes == votes
 }
 
 // Each way that Unicode has to end a line.
@@ -109,11 +110,13 @@ test "every line counts, however it ends and whatever its comment says" (
   ]
   var text = ""
   for at, line in lines { text.add("{line}{tails[at].text()}") }
-  expect Group.parse(text).members == [
-    Member { name: "a", vote: votes[0], contacts: [1] },
-    Member { name: "b", vote: votes[1], contacts: [0, 2] },
-    Member { name: "c", vote: votes[2], contacts: [1] },
+  group = Group.parse(text)
+  expect group.members.value == [
+    Member { name: "a", contacts: [1] },
+    Member { name: "b", contacts: [0, 2] },
+    Member { name: "c", contacts: [1] },
   ]
+  expect group.votes == votes
   expect refusal("{text}vote a 0") == "line 6: a already has a vote"
 }
 
@@ -132,7 +135,7 @@ test "a group's own votes may be used just if rounding keeps the sign of their t
   quarters = List.filled(1, first) + rest
   rounded = quarters.map(count => (count.abs() + 2) / 4 * count.sign())
   votes = quarters.map(count => (F64(count) / 4.0).to_fixed(2))
-  expect Group.parse(file_of(votes)).votes() == rounded
+  expect Group.parse(file_of(votes)).votes == rounded
   expect does_pass_rounding(votes) == (rounded.sum().sign() == quarters.sum().sign())
 }
 
