@@ -442,6 +442,28 @@ test "curve --log spaces the moments by a ratio, for each experiment in turn" wi
   })
 }
 
+test "curve's early moments have an exponent" with scenarios {
+  with_tool(() => {
+    command =
+      "curve --graph ring --nodes 6 --margin 1 --trials 3 --log --from 1e-6 --max-time 1 --steps 12"
+    expect run_command(command) == plotted(means_header, [
+      "ring,6,1,1.0000e-6,3.0000,0.0000,1.0000,0.0000,2.0000,3.0000,2.0000,0.0000,0,0",
+      "ring,6,1,3.1623e-6,3.0000,0.0000,1.0000,0.0000,2.0000,3.0000,2.0000,0.0000,0,0",
+      "ring,6,1,1.0000e-5,3.0000,0.0000,1.0000,0.0000,2.0000,3.0000,2.0000,0.0000,0,0",
+      "ring,6,1,3.1623e-5,3.0000,0.0000,1.0000,0.0000,2.0000,3.0000,2.0000,0.0000,0,0",
+      "ring,6,1,1.0000e-4,3.0000,0.0000,1.0000,0.0000,2.0000,3.0000,2.0000,0.0000,0,0",
+      "ring,6,1,3.1623e-4,3.0000,0.0000,1.0000,0.0000,2.0000,3.0000,2.0000,0.0000,0,0",
+      "ring,6,1,1.0000e-3,3.0000,0.0000,1.0000,0.0000,2.0000,3.0000,2.0000,0.0000,0,0",
+      "ring,6,1,3.1623e-3,3.0000,0.0000,1.0000,0.0000,2.0000,3.0000,2.0000,0.0000,0,0",
+      "ring,6,1,0.0100,3.0000,0.0000,1.0000,0.0000,2.0000,3.0000,2.0000,0.0000,0,0",
+      "ring,6,1,0.0316,3.0000,0.0000,1.0000,0.0000,2.0000,3.0000,2.0000,0.0000,0,0",
+      "ring,6,1,0.1000,3.0000,0.3333,0.6667,0.0000,2.0000,3.0000,2.0000,0.0000,0,0",
+      "ring,6,1,0.3162,3.0000,0.3333,0.6667,0.0000,2.0000,3.0000,2.0000,0.0000,0,0",
+      "ring,6,1,1.0000,2.6667,1.0000,0.3333,0.3333,1.6667,2.6667,1.6667,0.3333,0,0",
+    ])
+  })
+}
+
 test "curve is exact for the largest votes" with scenarios {
   with_tool(() => {
     write_file(
