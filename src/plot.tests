@@ -49,3 +49,36 @@ test "single trials go by trial, and then by time" {
     `"a,b",10,-2,12,7.0000,0,0,0,9,1,0,2,1,0`,
   ]
 }
+
+// The time in a line of means, which has to be that in a single trial's line too.
+fn printed_time(moment: F64) -> Text {
+  plot = Plot { ..plot_of(three_trials()), label: "any", moments: [moment, 1e100] }
+  time = plot.as_csv(false).split(',').list()[3]
+  expect plot.as_csv(true).split(',').list()[4] == time
+  time
+}
+
+type Digits = Int where it > 0
+type Decade = Int where -323 <= it <= 99
+
+test "a moment above 0 prints as the nearest time that its form has, and never as zero" (
+  digits: Digits,
+  decade: Decade,
+) {
+  moment = F64.from_decimal(digits, decade + 1 - "{digits}".size)
+  time = printed_time(moment)
+  read_back = time.to_float() else panic("a time is a number")
+  expect read_back > 0.0
+  if moment.to_fixed(4).to_float() is some(fixed) and fixed >= 0.01 {
+    expect time == moment.to_fixed(4)
+    return
+  }
+
+  expect time.size > 8 and time[0] is '1'..='9' and time[1] == '.' and time[6] == 'e'
+  power = time[7..].to_int() else panic("the power is a number")
+  expect time[7..] == "{power}"
+
+  // Half of the last decimal, and what reading it back may round off.
+  allowed = F64.from_decimal(5, power - 5) + (moment.nextafter(1.0) - moment) * 2.0
+  expect (read_back - moment).abs() <= allowed
+}
