@@ -22,11 +22,11 @@
 13. In every line of `curve`, `plus_weight` minus `minus_weight` is exactly the margin, whatever was lost
     or crashed.
 14. Every line of means counts every trial, and every node in it, once.
-15. A file of whole numbers gives exactly the output that it gave before votes could have decimals.
-16. Rounding treats plus and minus alike.
-17. No trial is run whose nodes, times the smaller of `--delay` and `--max-time`, come to more than 2000000.
-18. Following the advice of a refusal for rounding always gets the file accepted, with the result of the votes
+15. Rounding treats plus and minus alike.
+16. No trial is run whose nodes, times the smaller of `--delay` and `--max-time`, come to more than 2000000.
+17. Following the advice of a refusal for rounding always gets the file accepted, with the result of the votes
     as they were written.
+18. A curve's moment that's above 0 never prints as zero.
 
 ## Other rules that a user would notice
 - The collector only counts heads: how many nodes hold weight for each side, and how the others lean. If
@@ -77,6 +77,8 @@
 - Percentiles go by nearest rank, and count unfinished trials as the slowest.
 - `run --seed` replays a trial in the CSV, given the same votes on the same graph and the same options.
 - A curve's moments are floating-point numbers, good to about 15 digits, and are only rounded for printing.
-  Moments that print alike still get a line each.
+  Halves go up, with an exponent too. Moments that print alike still get a line each. A `--from` that's too
+  small for a float, such as 1e-400, is 0.
+- Only a curve's moments have an exponent. An early time in `run` or `compare` can still print as zero.
 - `weight_error` is worked out exactly, and rounded as the means are, halves up.
 - The limit on `--steps` times `--trials` counts their defaults, so `--trials 50001` needs fewer `--steps`.

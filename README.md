@@ -109,6 +109,8 @@ can study a graph that's too large to settle.
 | `--log` | | make each moment the one before times a constant |
 | `--each` | | print every trial, in place of the means |
 
+- `time` has four decimals. If a moment is above 0 and they'd show less than 0.0100, it has an exponent, as in
+  `3.1623e-3`, so that a log plot can show it.
 - `plus` to `minus` count the nodes that `run` shows as `+`, `p`, `.`, `m` and `-`, even those that are down.
 - `plus_weight` is the sum of the positive votes, and `minus_weight` that of the negative ones, without its
   sign. They always differ by the margin. A meeting counts once the partner has saved it.
@@ -200,6 +202,7 @@ repeats and crashes:
   node. The mean settling time on a complete graph agrees with its exact formula.
 - Whatever the moments, `curve` has the trials of `compare`, which settle and are certified at the same times,
   and none runs past `--max-time`. Its counts are those of `run`, and its means those of its `--each` lines.
+- A curve's moment is printed to the nearest last digit, and never as zero if it's above 0.
 - A comparison or a curve that's stopped leaves its header and its finished experiments in a file or a pipe.
 - A request beyond a limit is refused with a message that gives the limit, and one at a limit is accepted.
 - A refusal for rounding advises the smallest power of ten that gets the file accepted, with its result as

@@ -540,12 +540,14 @@ test "a mistake in a curve's moments is refused before any file is read, with it
 const punctuation = ascii_set(`,.:"`)
 
 test "--from may be at its limits" with scenarios {
-  request = each("--from 0", "--from -0", "--from 1e-100 --log")
+  (request, first) =
+    each(("--from 0", "0.0000"), ("--from -0", "0.0000"), ("--from 1e-100 --log", "1.0000e-100"))
   with_tool(() => {
-    expect run_command("curve pair --trials 1 --steps 1 {no_time} {request}") == plotted(
-      means_header,
-      List.filled(2, "pair,2,5,0.0000,1.0000,0.0000,0.0000,0.0000,1.0000,7.0000,2.0000,,0,0"),
-    )
+    expect run_command("curve pair --trials 1 --steps 1 {no_time} {request}")
+      == plotted(means_header, [
+        "pair,2,5,{first},1.0000,0.0000,0.0000,0.0000,1.0000,7.0000,2.0000,,0,0",
+        "pair,2,5,1.0000e-9,1.0000,0.0000,0.0000,0.0000,1.0000,7.0000,2.0000,,0,0",
+      ])
   })
 }
 

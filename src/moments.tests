@@ -24,3 +24,18 @@ test "moments stay in order and between their ends, however close those are" {
   expect times.size == 1001 and times[0] == first and times[1000] == last
   expect List.filled_by(1000, at => times[at] <= times[at + 1]).all(is_in_order => is_in_order)
 }
+
+test moment_text {
+  0.0         => "0.0000"
+  -0.0        => "0.0000"
+  5e-324      => "4.9407e-324"
+  1e-100      => "1.0000e-100"
+  9.99994e-10 => "9.9999e-10"
+  9.99996e-10 => "1.0000e-9"
+  0.00316228  => "3.1623e-3"
+  0.00390625  => "3.9063e-3"
+  0.009949999 => "9.9500e-3"
+  0.009950001 => "0.0100"
+  0.03125     => "0.0313"
+  10.001      => "10.0010"
+}

@@ -1,6 +1,7 @@
 // The CSV that `curve` prints: how an experiment's trials stood at each moment.
 import csv
 import ./experiment { Experiment, History, is_complete }
+import ./moments { moment_text }
 import ./simulation { Conditions }
 import ./statistics { Rounded, gaps_add_up, mean, rounding_keeps_gap, standard_error }
 import ./trial { Snapshot }
@@ -71,7 +72,7 @@ fn Plot.trial_cells(self, trial: History, at: Size) -> List<Text> {
     "{@nodes}",
     "{@margin}",
     "{trial.seed}",
-    @moments[at].to_fixed(4),
+    moment_text(@moments[at]),
     "{snapshot.census.count(:plus)}",
     "{snapshot.census.count(:leans_plus)}",
     "{snapshot.census.count(:undecided)}",
@@ -109,7 +110,7 @@ fn Plot.mean_cells(self, at: Size) -> List<Text> {
     @label,
     "{@nodes}",
     "{@margin}",
-    @moments[at].to_fixed(4),
+    moment_text(@moments[at]),
     mean_count(snapshots, :plus),
     mean_count(snapshots, :leans_plus),
     mean_count(snapshots, :undecided),
