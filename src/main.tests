@@ -772,6 +772,14 @@ test "the help and the README say that the crash rate applies while a node is up
   })
 }
 
+test "the README warns that the network adds to weight_error, and names the one to use" {
+  text = readme.utf8() else panic("the README is text")
+  warning = text.split_text("\n\n").first_where(part => part.contains("collective effect"))
+  expect warning is some(found)
+    and found.contains("weight_error")
+    and found.contains("--loss 0 --duplication 0 --crash-rate 0 --delay 1e-6")
+}
+
 test "the help has an example of curve, which works" with scenarios {
   with_tool(() => {
     help = run_command(each("--help", "curve --help")).stdout
