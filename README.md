@@ -124,6 +124,12 @@ no `weight_error`. So to look at a slow trial in `compare --csv`, give `curve` t
 
     tmp/main curve --graph ring --margin 1 --max-time 1000 --each | grep ,197854906617799,
 
+**Don't mistake the network for a collective effect.** On a large graph, lost and late messages make the trials
+vary far more than the square root law says. With `curve --graph ring --margin 0 --max-time 2 --steps 1 --trials 40`,
+`weight_error` is 1.6 for 1000 nodes and 54 for 100000, where that law would have it grow tenfold. On the nearly
+perfect network it's 1.2 and 16. So study fluctuations on that network, with
+`--loss 0 --duplication 0 --crash-rate 0 --delay 1e-6`.
+
 ## The network
 
 Time is continuous, and each node wakes to make or repeat an offer once in a unit, on average. All three
@@ -207,6 +213,7 @@ repeats and crashes:
 - A request beyond a limit is refused with a message that gives the limit, and one at a limit is accepted.
 - A refusal for rounding advises the smallest power of ten that gets the file accepted, with its result as
   written, and only says that there's none if none does.
+- Setting up a trial takes the same memory however many links its graph has.
 - A seed repeats its run, and the three examples of output above are what the commands print.
 
 To read the rules, start with [src/node.stet](src/node.stet) and [src/collector.stet](src/collector.stet).
