@@ -103,7 +103,6 @@ fn Trial.snapshot(self) -> Snapshot {
   claim is_whole(result, @simulation.group.members.size, @simulation.group.total())
 
   proof listed_votes_add_up(@simulation.network, @tally.votes)
-  prove @simulation.network.original.sum() == @simulation.group.total()
   Snapshot {
     census: @tally.census,
     plus_weight: @tally.plus_weight,
@@ -148,7 +147,6 @@ pub fn Trial.weight_in_transit(self) -> i128 {
   proof votes_due_add_up(network)
   prove network.original.sum() == @simulation.group.total()
   prove @weight_held() == network.nodes.sum(node => node.vote.weight)
-  prove network.nodes.sum(node => due(network.nodes, node.id).weight) == network.original.sum()
   prove network.nodes.sum(node => due(network.nodes, node.id).weight - node.vote.weight)
     == network.original.sum() - @weight_held()
   network.nodes.sum(node => i128(network.vote_due(node.id).weight) - node.vote.weight)
