@@ -182,7 +182,7 @@ repeats and crashes:
 | Pausing a trial, as `curve` does at each moment, changes nothing in its simulation but the time that's shown, and draws no random number. | [simulation](src/simulation.stet) |
 | `compare --csv` and `curve` print a header, then each experiment's lines, and nothing else. They write out each experiment before they start any more work, or end. | [main](src/main.stet) |
 | No standard graph is built with more than 1000000 nodes, nor a complete one with more than 4000. No experiment has more than 1000000 trials, nor a curve more than 1000000 steps times trials. | [main](src/main.stet) |
-| No trial is run whose nodes, times the smaller of its delay and its time limit, come to more than 2000000. | [main](src/main.stet) |
+| No run or experiment starts if its nodes, times the smaller of its delay and its time limit, come to more than 2000000. The check for that refuses nothing else. That its trials then keep to that delay and limit is only tested. | [main](src/main.stet), [backlog](src/backlog.stet) |
 | A command that's refused for its files, its margins or its delay has printed nothing on standard output, and built no standard graph. | [main](src/main.stet) |
 
 **Where the proofs stop.**

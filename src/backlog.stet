@@ -4,11 +4,11 @@ import ./group { InvalidGroup }
 
 const max_backlog = 2_000_000
 
-// `growth_time` is the smaller of the delay and the time limit.
 pub spec fn is_within_limit(nodes: Size, growth_time: F64) -> Bool {
   F64(nodes) * growth_time <= 2_000_000.0
 }
 
+// `growth_time` is the smaller of the delay and the time limit.
 pub fn check(name: Str, nodes: Size, growth_time: F64) {
   claim succeeds == is_within_limit(nodes, growth_time)
 

@@ -24,7 +24,7 @@ claim before Plot.measure(moments: times, trials: count) {
   count <= 1_000_000 and (times.size - 1) * count <= 1_000_000
 }
 
-// No trial is run with a delay that would pile up too many messages before it's stopped.
+// No run or experiment starts with a delay that would pile up too many messages before it stops.
 claim before story.tell(trial: told, limit: stop) {
   is_within_limit(told.simulation.group.members.size, min(told.simulation.conditions.delay, stop))
 }
