@@ -801,3 +801,168 @@ test "the README's examples show what the commands print" with scenarios {
     expect readme.contains("    $ tmp/main {command}\n{shown}\n\n")
   })
 }
+
+test "the table has a row for each standard graph" with scenarios {
+  with_tool(() => {
+    command = "compare --nodes 7 --margin -1 --trials 5"
+    expect run_command(command) == CommandResult {
+      exit_code: 0,
+      stdout: """
+        graph     nodes  margin  verdict     trials  certified  settled   10%   90%
+        complete      7      -1  minus wins     5/5       16.2     12.4   8.5  15.9  ##########
+        random        7      -1  minus wins     5/5       21.5     14.9   5.1  25.9  ############
+        grid          7      -1  minus wins     5/5       24.8     22.0  19.7  28.2  #################
+        star          7      -1  minus wins     5/5       29.7     23.7  22.1  68.1  ##################
+        ring          7      -1  minus wins     5/5       21.6     20.0   6.1  27.8  ###############
+        line          7      -1  minus wins     5/5       47.8     32.3  13.1  60.6  ########################
+
+        Certified and settled are median times. 10% and 90% are percentiles of the settling
+        time, and the bar is its median. A ? means that --max-time came first.
+
+        """,
+    }
+  })
+}
+
+test "the table shows which times --max-time cut off" with scenarios {
+  with_tool(() => {
+    command =
+      "compare --graph line --nodes 3 --nodes 8 --nodes 40 --margin 0 --trials 5 --max-time 30"
+    expect run_command(command) == CommandResult {
+      exit_code: 1,
+      stdout: """
+        graph  nodes  margin  verdict       trials  certified  settled   10%  90%
+        line       3       0  an exact tie     5/5        4.1      0.7   0.5  1.0  #
+        line       8       0  an exact tie     3/5       27.3     19.3  10.5    ?  ########################
+        line      40       0  none             0/5          ?        ?     ?    ?
+
+        Certified and settled are median times. 10% and 90% are percentiles of the settling
+        time, and the bar is its median. A ? means that --max-time came first.
+
+        """,
+    }
+  })
+}
+
+test "a trace puts each message and crash between the timeline's rows" with scenarios {
+  with_tool(() => {
+    input = "vote ann 5\nvote bo -8\nlink ann bo\n"
+    command = "run - --trace --seed 717 --crash-rate 0.3 --downtime 0.5"
+    expect run_command(command, input: input) == CommandResult {
+      exit_code: 0,
+      stdout: """
+        2 nodes, 1 link, total -3
+        + and - hold weight, p and m only lean plus or minus, . is undecided
+
+             time  +  p  .  m  -        held  in transit  nodes
+              0.0  1  0  0  0  1          -3           0  +-
+              0.283  sent       ann -> bo: offer #1, I hold 5
+              0.299  sent       (collector) -> ann: poll for count 1
+              0.299  sent       (collector) -> bo: poll for count 1
+              0.309  delivered  ann -> bo: offer #1, I hold 5
+              0.309  sent       bo -> ann: answer #1, your share is -2
+              0.317  delivered  (collector) -> bo: poll for count 1
+              0.317  sent       bo -> (collector): minus in count 1
+              0.317  duplicated bo -> (collector): minus in count 1
+              0.334  delivered  (collector) -> ann: poll for count 1
+              0.348  delivered  bo -> ann: answer #1, your share is -2
+              0.348  sent       ann -> (collector): minus in count 1
+              0.350  delivered  ann -> (collector): minus in count 1
+              0.369  delivered  bo -> (collector): minus in count 1
+              0.425  delivered  bo -> (collector): minus in count 1
+              1.0  0  0  0  0  2          -3           0  --
+              1.118  sent       bo -> ann: offer #1, I hold -1
+              1.118  crashed    bo, after sending
+              1.256  delivered  bo -> ann: offer #1, I hold -1
+              1.256  sent       ann -> bo: answer #1, your share is -2
+              1.355  lost       ann -> bo: answer #1, your share is -2
+              1.396  restarted  bo
+              1.479  sent       ann -> bo: offer #2, I hold -1
+              1.487  delivered  ann -> bo: offer #2, I hold -1
+              1.487  sent       bo -> ann: answer #2, declined
+              1.491  delivered  bo -> ann: answer #2, declined
+              1.8  0  0  0  0  2          -2          -1  --
+
+        messages:  10 sent, 1 duplicated, 1 lost
+        crashes:   1
+        canceled:  at 0.3
+        settled:   at 0.3
+        certified: minus wins, at 1.8, by count 1
+
+        """,
+    }
+  })
+}
+
+test "a run that's out of time ends with a row for that moment, whatever its file's line endings"
+    with scenarios {
+  with_tool(() => {
+    input =
+      "link a b # friends\rvote a 4\r\nvote b 0\rlink b a\nvote c -3\rvote d -2\nlink c b\nlink c d"
+    command = "run - --max-time 3"
+    expect run_command(command, input: input) == CommandResult {
+      exit_code: 1,
+      stdout: """
+        4 nodes, 3 links, total -1
+        + and - hold weight, p and m only lean plus or minus, . is undecided
+
+             time  +  p  .  m  -        held  in transit  nodes
+              0.0  1  0  1  0  2          -1           0  +.--
+              1.0  1  0  0  0  3          -1           0  +---
+              2.0  1  0  0  1  2          -3          +2  +-m-
+              3.0  1  0  0  1  2          -1           0  +--m
+
+        messages:  42 sent, 1 duplicated, 3 lost
+        crashes:   0
+        canceled:  not yet
+        settled:   not yet
+        certified: nothing by 3.0
+
+        """,
+    }
+  })
+}
+
+test "curve quotes a file's name, and sets the file beside a standard graph" with scenarios {
+  with_tool(() => {
+    write_file("lab,2.txt", "vote a 3\nvote b -4\nlink a b\n")
+    command = "curve lab,2.txt --graph star --nodes 3 --trials 2 --max-time 4 --steps 1"
+    expect run_command(command) == plotted(means_header, [
+      `"lab,2.txt",2,-1,0.0000,1.0000,0.0000,0.0000,0.0000,1.0000,3.0000,4.0000,0.0000,0,0`,
+      `"lab,2.txt",2,-1,4.0000,0.0000,0.0000,0.0000,1.0000,1.0000,0.0000,1.0000,0.0000,2,2`,
+      "star,3,0,0.0000,1.0000,0.0000,1.0000,0.0000,1.0000,1.0000,1.0000,0.0000,0,0",
+      "star,3,0,4.0000,0.0000,0.0000,2.5000,0.5000,0.0000,0.0000,0.0000,0.0000,2,2",
+      "star,3,1,0.0000,2.0000,0.0000,0.0000,0.0000,1.0000,2.0000,1.0000,0.0000,0,0",
+      "star,3,1,4.0000,1.0000,0.5000,1.5000,0.0000,0.0000,1.0000,0.0000,0.0000,0,0",
+      "star,3,2,0.0000,2.0000,0.0000,1.0000,0.0000,0.0000,2.0000,0.0000,0.0000,0,0",
+      "star,3,2,4.0000,2.0000,1.0000,0.0000,0.0000,0.0000,2.0000,0.0000,0.0000,2,1",
+    ])
+  })
+}
+
+test "a graph that isn't connected is refused" with scenarios {
+  with_tool(() => {
+    input = "vote a 1\nvote b 1\nvote c -1\nvote d -2\nlink a b\nlink c d\n"
+    expect run_command("run -", input: input)
+      == refused("standard input: no chain of links joins a to c")
+  })
+}
+
+test "a mistake in a later file is refused with that file's name and line" with scenarios {
+  with_tool(() => {
+    write_file("pair.txt", "vote a 3\nvote b -4\nlink a b\n")
+    write_file("twice.txt", "vote a 1\n\nvote b 2\nvote a 1\nlink a b\n")
+    expect run_command("compare pair.txt twice.txt --csv")
+      == refused("twice.txt: line 4: a already has a vote")
+  })
+}
+
+test "a refusal for the delay names the file and its size" with scenarios {
+  with_tool(() => {
+    write_file("close.txt", "vote a 0.4\nvote b 0.3\nlink a b\n")
+    expect run_command("curve close.txt --delay 1e9 --max-time 1e9") == refused(
+      "close.txt: too many messages would pile up. The number of nodes, here 2, times the smaller"
+        + " of --delay and --max-time can be at most 2000000"
+    )
+  })
+}
