@@ -5,37 +5,15 @@ import random
 import unicode
 import ./backlog { is_within_limit }
 import ./census { Verdict }
-import ./experiment { Experiment, Measurement, are_verdicts_true, does_margin_fit, percentile }
+import ./experiment { Results, does_margin_fit, percentile }
 import ./group { Group, InvalidGroup, is_result_as_written }
 import ./options { Selection }
 import ./shape { NodeCount, Shape }
-import ./simulation { Conditions }
 import ./story { announcement, signed, true_announcement }
 
 const default_sizes: List<NodeCount> = [36]
 const default_margins: List<Int> = [0, 1, 2, 8]
 const bar_width = 24
-
-// The trials of one experiment.
-pub type Row { label: Text, nodes: Int, margin: i128, pub readonly trials: List<Measurement> }
-  claim are_verdicts_true(@trials, @margin)
-
-pub fn Row.measure(
-  experiment: Experiment,
-  conditions: Conditions,
-  limit: F64,
-  trials: Size,
-  seed: Int,
-) -> Row {
-  claim result.margin == experiment.total()
-
-  Row {
-    label: experiment.label,
-    nodes: experiment.group.members.size,
-    margin: experiment.total(),
-    trials: experiment.measure(conditions, limit, trials, seed),
-  }
-}
 
 // What a verdict's cell has to say about trials whose votes add up to `margin`.
 spec fn true_cell(margin: Int, is_certified: Bool) -> [u8] {
@@ -124,34 +102,37 @@ pub fn plan(request: Selection, supplied: [(Text, Group)], growth_time: F64) -> 
   planned
 }
 
-pub fn as_table(rows: [Row]) -> Text {
+// Has a row for each experiment.
+pub fn as_table(experiments: [Results]) -> Text {
   // Each row shows its margin, and the true result for it if any trial was certified.
   claim before unicode.format_table(cells, _) {
-    cells.size == rows.size + 1 and every at, row in rows {
-      cells[at + 1].get(2) == signed(row.margin)
+    cells.size == experiments.size + 1 and every at, results in experiments {
+      cells[at + 1].get(2) == signed(results.margin)
         and cells[at + 1].get(3) is some(cell)
-        and cell.bytes
-          == true_cell(row.margin, row.trials.any(trial => trial.outcome.verdict is not none))
+        and cell.bytes == true_cell(
+          results.margin,
+          results.trials.any(trial => trial.outcome.verdict is not none),
+        )
     }
   }
 
-  slowest = rows.filter_map(row => row.settled_by(50)).max_by(time => time) else 0.0
+  slowest = experiments.filter_map(results => settled_by(results, 50)).max_by(time => time) else 0.0
   var cells: List<List<Text>> = [
     ["graph", "nodes", "margin", "verdict", "trials", "certified", "settled", "10%", "90%"],
   ]
-  for row in rows {
-    verdicts = row.trials.filter_map(trial => trial.outcome.verdict)
+  for results in experiments {
+    verdicts = results.trials.filter_map(trial => trial.outcome.verdict)
     cells.push([
-      row.label,
-      "{row.nodes}",
-      signed(row.margin),
+      results.label,
+      "{results.nodes}",
+      signed(results.margin),
       verdict_cell(verdicts.first()),
-      "{verdicts.size}/{row.trials.size}",
-      time_cell(percentile(row.trials.map(trial => trial.outcome.certified_at), 50)),
-      time_cell(row.settled_by(50)),
-      time_cell(row.settled_by(10)),
-      time_cell(row.settled_by(90)),
-      bar(row.settled_by(50), slowest),
+      "{verdicts.size}/{results.trials.size}",
+      time_cell(percentile(results.trials.map(trial => trial.outcome.certified_at), 50)),
+      time_cell(settled_by(results, 50)),
+      time_cell(settled_by(results, 10)),
+      time_cell(settled_by(results, 90)),
+      bar(settled_by(results, 50), slowest),
     ])
   }
 
@@ -174,8 +155,8 @@ const legend = """
   time, and the bar is its median. A ? means that --max-time came first.
   """
 
-fn Row.settled_by(self, percent: Int) -> F64? {
-  percentile(@trials.map(trial => trial.outcome.settled_at), percent)
+fn settled_by(results: Results, percent: Int) -> F64? {
+  percentile(results.trials.map(trial => trial.outcome.settled_at), percent)
 }
 
 fn verdict_cell(verdict: Verdict?) -> Text {
@@ -196,21 +177,21 @@ pub const csv_header =
   "graph,nodes,margin,seed,verdict,canceled,settled,certified,sent,duplicated,lost,crashes"
 
 // Has a line for each trial. A time that wasn't reached is left empty.
-pub fn as_csv(row: Row) -> Text {
+pub fn as_csv(results: Results) -> Text {
   // No line has a verdict that's false for the margin beside it.
   claim before csv.add_exact_row(_, cells, _, _) {
     cells.size > 4
-      and cells[2] == "{row.margin}"
-      and (cells[4] == "none" or cells[4].bytes == true_announcement(row.margin))
+      and cells[2] == "{results.margin}"
+      and (cells[4] == "none" or cells[4].bytes == true_announcement(results.margin))
   }
 
   var text = ""
-  for trial in row.trials {
+  for trial in results.trials {
     outcome = trial.outcome
     var cells: List<Text> = [
-      row.label,
-      "{row.nodes}",
-      "{row.margin}",
+      results.label,
+      "{results.nodes}",
+      "{results.margin}",
       "{trial.seed}",
       verdict_cell(outcome.verdict),
     ]

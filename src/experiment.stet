@@ -11,10 +11,22 @@ import ./trial { Outcome, Snapshot, Trial, is_whole }
 pub type Experiment { pub readonly label: Text, pub readonly group: read Group, margin: Int? }
   claim if @margin is none { is_result_as_written(@group) }
 
-pub data Measurement { seed: Int, outcome: Outcome }
+// What all the experiments of a command have in common.
+pub data Setup { conditions: Conditions, time_limit: F64, trials: Size, seed: Int }
 
-// One trial, with a snapshot for each moment.
-pub data History { seed: Int, snapshots: List<Snapshot> }
+// One trial: how it stood at each moment that was asked for, and how it ended.
+pub data Measurement { seed: Int, snapshots: List<Snapshot>, outcome: Outcome }
+
+// All that one experiment measured.
+pub type Results {
+  pub readonly label: Text,
+  pub readonly nodes: Int,
+  pub readonly margin: i128,
+  pub readonly moments: List<F64>,
+  pub readonly trials: List<Measurement>,
+}
+  claim are_verdicts_true(@trials, @margin)
+  claim every each in @trials { is_complete(each, @moments.size, @nodes, @margin) }
 
 pub spec fn are_verdicts_true(trials: [Measurement], total: Int) -> Bool {
   every each in trials {
@@ -22,9 +34,9 @@ pub spec fn are_verdicts_true(trials: [Measurement], total: Int) -> Bool {
   }
 }
 
-pub spec fn is_complete(history: History, moments: Int, nodes: Int, total: Int) -> Bool {
-  history.snapshots.size == moments
-    and every each in history.snapshots { is_whole(each, nodes, total) }
+pub spec fn is_complete(measured: Measurement, moments: Int, nodes: Int, total: Int) -> Bool {
+  measured.snapshots.size == moments
+    and every each in measured.snapshots { is_whole(each, nodes, total) }
 }
 
 pub spec fn does_margin_fit(margin: Int?, size: Int) -> Bool {
@@ -44,61 +56,37 @@ pub fn Experiment.total(self) -> i128 {
 }
 
 // The trials' seeds are drawn, and not counted up, so that nearby seeds share no trials.
-fn trial_seeds(trials: Size, seed: Int) -> List<Int> {
-  var rng = random.new(seed)
-  List.filled_by(trials, _ => rng.below(1 << 48))  // A spreadsheet keeps 15 digits.
+fn Setup.trial_seeds(self) -> List<Int> {
+  var rng = random.new(@seed)
+  List.filled_by(@trials, _ => rng.below(1 << 48))  // A spreadsheet keeps 15 digits.
 }
 
-pub fn Experiment.measure(
-  self,
-  conditions: Conditions,
-  limit: F64,
-  trials: Size,
-  seed: Int,
-) -> List<Measurement> {
-  claim result.size == trials and are_verdicts_true(result, @total())
+// Takes a snapshot of each trial at each of the moments, which changes nothing else about it.
+pub fn Experiment.run(self, setup: Setup, moments: [F64]) -> Results {
+  claim result.margin == @total() and result.nodes == @group.members.size
+  claim result.trials.size == setup.trials and result.moments.size == moments.size
 
-  parallel.map(trial_seeds(trials, seed), trial_seed => @run_trial(conditions, limit, trial_seed))
+  Results {
+    label: @label,
+    nodes: @group.members.size,
+    margin: @total(),
+    moments,
+    trials: parallel.map(setup.trial_seeds(), seed => @run_trial(setup, moments, seed)),
+  }
 }
 
-fn Experiment.run_trial(self, conditions: Conditions, limit: F64, seed: Int) -> Measurement {
+fn Experiment.run_trial(self, setup: Setup, moments: [F64], seed: Int) -> Measurement {
   claim if result.outcome.verdict is some(verdict) { verdict == true_verdict(@total()) }
+  claim is_complete(result, moments.size, @group.members.size, @total())
 
   // Every trial runs on the experiment's own graph.
   claim before Trial.new(dealt, _, _) { have_same_contacts(dealt, @group) }
 
   group = @deal(seed)
-  var trial = Trial(group, conditions, seed)
-  trial.run_until(limit, (_, _) => {})
-  Measurement { seed, outcome: trial.outcome }
-}
-
-// Runs the same trials as `measure`, as far as the last moment.
-pub fn Experiment.watch(
-  self,
-  conditions: Conditions,
-  moments: [F64],
-  trials: Size,
-  seed: Int,
-) -> List<History> {
-  claim result.size == trials
-  claim every each in result {
-    is_complete(each, moments.size, @group.members.size, @total())
-  }
-
-  parallel.map(
-    trial_seeds(trials, seed),
-    trial_seed => @watch_trial(conditions, moments, trial_seed),
-  )
-}
-
-fn Experiment.watch_trial(self, conditions: Conditions, moments: [F64], seed: Int) -> History {
-  claim is_complete(result, moments.size, @group.members.size, @total())
-  claim before Trial.new(dealt, _, _) { have_same_contacts(dealt, @group) }
-
-  group = @deal(seed)
-  var trial = Trial(group, conditions, seed)
-  History { seed, snapshots: trial.run_through(moments) }
+  var trial = Trial(group, setup.conditions, seed)
+  snapshots = trial.run_through(moments)
+  trial.run_until(setup.time_limit, (_, _) => {})
+  Measurement { seed, snapshots, outcome: trial.outcome }
 }
 
 fn Experiment.deal(self, seed: Int) -> Group {

@@ -8,11 +8,26 @@ fn group_of(shape: Shape, size: Int) -> Group {
   shape.build(size, edit rng)
 }
 
+// For the tests of what's printed, which make up their trials.
+pub fn results_of(
+  label: Str,
+  nodes: Int,
+  margin: Int,
+  trials: [Measurement],
+  moments: [F64] = [],
+) -> Results {
+  Results { label, nodes, margin, moments, trials }
+}
+
+fn stormy_setup(time_limit: F64, trials: Size, seed: Int = 1) -> Setup {
+  Setup { conditions: stormy, time_limit, trials, seed }
+}
+
 test "every shape finds a margin of one, and a tie, through faults" {
   (margin, verdict) = each((1, Verdict.win(:plus)), (0, Verdict.tie), (-1, Verdict.win(:minus)))
   group = group_of(each(Shape.all), 7)
-  results = Experiment("any", group, margin).measure(stormy, 100_000.0, 4, 1)
-  expect results.size == 4 and results.all(trial => trial.outcome.verdict == verdict)
+  trials = Experiment("any", group, margin).run(stormy_setup(100_000.0, 4), []).trials
+  expect trials.size == 4 and trials.all(trial => trial.outcome.verdict == verdict)
 }
 
 // With k votes left on each side among n nodes, a pair cancels at the rate 2 k^2 / (n - 1). So the
@@ -20,8 +35,15 @@ test "every shape finds a margin of one, and a tie, through faults" {
 // here.
 test "on a perfect network, a tie on a complete graph takes as long as theory says" {
   group = group_of(:complete, 10)
-  results = Experiment("tie", group, 0).measure(Conditions { delay: 1e-6 }, 100_000.0, 2000, 1)
-  mean = results.filter_map(trial => trial.outcome.settled_at).sum() / 2000.0
+  setup = Setup {
+    conditions: Conditions { delay: 1e-6 },
+    time_limit: 100_000.0,
+    trials: 2000,
+    seed: 1,
+  }
+
+  trials = Experiment("tie", group, 0).run(setup, []).trials
+  mean = trials.filter_map(trial => trial.outcome.settled_at).sum() / 2000.0
   expect 6.29 < mean < 6.89
 }
 
@@ -29,12 +51,14 @@ test "watching runs the trials that measuring does" {
   group = group_of(:ring, 6)
   experiment = Experiment("ring", group, each(0, 1, -2))
   moments = List.filled_by(401, at => F64(at) / 2.0)
-  measured = experiment.measure(stormy, 200.0, 8, 5)
-  watched = experiment.watch(stormy, moments, 8, 5)
+  setup = stormy_setup(200.0, 8, seed: 5)
+  measured = experiment.run(setup, []).trials
+  watched = experiment.run(setup, moments).trials
   expect watched.map(trial => trial.seed) == measured.map(trial => trial.seed)
   expect measured.any(trial => trial.outcome.verdict is not none)
   for at, trial in watched {
     outcome = measured[at].outcome
+    expect trial.outcome == outcome
     expect trial.snapshots.map(snapshot => (snapshot.is_settled, snapshot.is_certified))
       == moments.map(
         moment => (is_by(outcome.settled_at, moment), is_by(outcome.certified_at, moment))
@@ -57,9 +81,10 @@ test "setting up a trial takes no more memory than on a line, whatever the links
 // For a trial of `compare` and one of `curve`, which end before their first steps.
 fn setup_bytes(group: Group, margin: Int?) -> (Int, Int) {
   experiment = Experiment("any", group, margin)
+  setup = stormy_setup(1e-100, 1)
   (
-    sim.bytes_allocated(() => { _ = experiment.measure(stormy, 1e-100, 1, 1) }),
-    sim.bytes_allocated(() => { _ = experiment.watch(stormy, [1e-100], 1, 1) }),
+    sim.bytes_allocated(() => { _ = experiment.run(setup, []) }),
+    sim.bytes_allocated(() => { _ = experiment.run(setup, [1e-100]) }),
   )
 }
 

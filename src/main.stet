@@ -4,11 +4,11 @@ import cli
 import io
 import system
 import ./backlog { is_within_limit }
-import ./comparison { Row }
-import ./experiment { Experiment }
+import ./comparison
+import ./experiment { Experiment, Results }
 import ./group { Group, InvalidGroup, written_total }
 import ./options { Curve, Options, Selection, with_limit }
-import ./plot { Plot }
+import ./plot
 import ./shape { Shape }
 import ./story
 import ./trial { Trial }
@@ -18,10 +18,8 @@ claim before Shape.build(kind, size) {
   size <= if kind == :complete { 4000 } else { 1_000_000 }
 }
 
-claim before Row.measure(trials: count) { count <= 1_000_000 }
-
-claim before Plot.measure(moments: times, trials: count) {
-  count <= 1_000_000 and (times.size - 1) * count <= 1_000_000
+claim before Experiment.run(setup: chosen, moments: times) {
+  chosen.trials <= 1_000_000 and (times.size - 1) * chosen.trials <= 1_000_000
 }
 
 // No run or experiment starts with a delay that would pile up too many messages before it stops.
@@ -29,13 +27,9 @@ claim before story.tell(trial: told, limit: stop) {
   is_within_limit(told.simulation.group.members.size, min(told.simulation.conditions.delay, stop))
 }
 
-claim before Row.measure(experiment: chosen, conditions: network, limit: stop) {
-  is_within_limit(chosen.group.members.size, min(network.delay, stop))
-}
-
-claim before Plot.measure(experiment: chosen, conditions: network, moments: times) {
-  times.last() is some(stop)
-    and is_within_limit(chosen.group.members.size, min(network.delay, stop))
+claim before Experiment.run(started, chosen, times) {
+  is_within_limit(started.group.members.size, min(chosen.conditions.delay, chosen.time_limit))
+    and if times.last() is some(stop) { stop == chosen.time_limit }
 }
 
 fn name_of(file: cli.FileOrDash) -> Text {
@@ -86,7 +80,7 @@ fn run(options: Options, file: cli.FileOrDash, is_traced: Bool) -> u8 {
 
 // The header and every experiment so far have been printed, and nothing is left in the buffer.
 spec fn is_csv_up_to_date() -> Bool {
-  Console.print.calls.size == 1 + Row.measure.calls.size
+  Console.print.calls.size == 1 + Experiment.run.calls.size
     and after Console.print(_) returned _ { Stdout.flush called }
 }
 
@@ -96,7 +90,7 @@ fn compare(options: Options, files: [cli.FileOrDash], request: Selection, is_csv
     if is_csv { is_csv_up_to_date() }
   }
 
-  claim before Row.measure(_) {
+  claim before Experiment.run(_) {
     if is_csv { is_csv_up_to_date() }
   }
 
@@ -108,8 +102,8 @@ fn compare(options: Options, files: [cli.FileOrDash], request: Selection, is_csv
   // What's printed after an experiment is that experiment's lines.
   claim before Console.print(text) {
     if is_csv {
-      if Row.measure called {
-        last Row.measure returned measured
+      if Experiment.run called {
+        last Experiment.run returned measured
           and last comparison.as_csv(listed) returned lines
           and identical(listed, measured)
           and text == lines
@@ -119,24 +113,18 @@ fn compare(options: Options, files: [cli.FileOrDash], request: Selection, is_csv
     }
   }
 
+  setup = options.setup(request.trials)
   supplied = files.map(file => ("{file.text()}", read_group(file)))
   planned = comparison.plan(request, supplied, options.growth_time())
   if is_csv { print_now(comparison.csv_header) }
 
-  var rows = List<Row>(), is_all_certified = true
+  var rows = List<Results>(), is_all_certified = true
   for series in planned {
     group = series.build_group(options.seed)
     for margin in series.margins {
-      row = Row.measure(
-        Experiment(series.label, group, margin),
-        options.conditions(),
-        options.time_limit(),
-        request.trials,
-        options.seed,
-      )
-
-      if row.trials.any(trial => trial.outcome.verdict is none) { is_all_certified = false }
-      if is_csv { print_now(comparison.as_csv(row)) } else { rows.push(row) }
+      results = Experiment(series.label, group, margin).run(setup, [])
+      if results.trials.any(trial => trial.outcome.verdict is none) { is_all_certified = false }
+      if is_csv { print_now(comparison.as_csv(results)) } else { rows.push(results) }
     }
   }
 
@@ -144,24 +132,19 @@ fn compare(options: Options, files: [cli.FileOrDash], request: Selection, is_csv
   if is_all_certified { 0 } else { 1 }
 }
 
-spec fn is_curve_up_to_date() -> Bool {
-  Console.print.calls.size == 1 + Plot.measure.calls.size
-    and after Console.print(_) returned _ { Stdout.flush called }
-}
-
 fn curve(options: Options, files: [cli.FileOrDash], request: Selection, how: Curve) -> u8 {
   // Slow work never keeps the CSV waiting, and the last experiment isn't left out.
-  claim before Shape.build(_) { is_curve_up_to_date() }
-  claim before Plot.measure(_) { is_curve_up_to_date() }
-  claim if succeeds { is_curve_up_to_date() }
+  claim before Shape.build(_) { is_csv_up_to_date() }
+  claim before Experiment.run(_) { is_csv_up_to_date() }
+  claim if succeeds { is_csv_up_to_date() }
 
   claim if fails { Console.print never called and Shape.build never called }
 
   // What's printed after an experiment is that experiment's lines.
   claim before Console.print(text) {
-    if Plot.measure called {
-      last Plot.measure returned latest
-        and last Plot.as_csv(listed, _) returned lines
+    if Experiment.run called {
+      last Experiment.run returned latest
+        and last plot.as_csv(listed, _) returned lines
         and identical(listed, latest)
         and text == lines
     } else {
@@ -169,6 +152,7 @@ fn curve(options: Options, files: [cli.FileOrDash], request: Selection, how: Cur
     }
   }
 
+  setup = options.setup(request.trials)
   supplied = files.map(file => ("{file.text()}", read_group(file)))
   planned = comparison.plan(request, supplied, options.growth_time())
   moments = how.moments(options.time_limit())
@@ -177,15 +161,8 @@ fn curve(options: Options, files: [cli.FileOrDash], request: Selection, how: Cur
   for series in planned {
     group = series.build_group(options.seed)
     for margin in series.margins {
-      measured = Plot.measure(
-        Experiment(series.label, group, margin),
-        options.conditions(),
-        moments,
-        request.trials,
-        options.seed,
-      )
-
-      print_now(measured.as_csv(how.each))
+      results = Experiment(series.label, group, margin).run(setup, moments)
+      print_now(plot.as_csv(results, how.each))
     }
   }
 

@@ -1,6 +1,7 @@
 // These tests run the real main on a simulated machine.
 import sim
 import server/scenarios { CommandResult, run_command, write_file }
+import ./experiment { Setup }
 import ./samples { file_of }
 import ./simulation { Conditions }
 import ./trial { Outcome }
@@ -294,14 +295,15 @@ test "compare stops each trial at --max-time, and exits with 1 if even one is cu
 test "a random graph is drawn from --seed" with scenarios {
   seed = each(1, 2)
   request = Selection { graph: [:random], nodes: [12], margin: [2], trials: 1 }
+  setup = Setup { conditions: defaults, time_limit: 1e9, trials: 1, seed }
   series = comparison.plan(request, [], 1.0)[0]
   group = series.build_group(seed)
   expect group != series.build_group(seed + 1)
   with_tool(() => {
     listing =
       run_command("compare --graph random --nodes 12 --margin 2 --trials 1 --csv --seed {seed}")
-    row = Row.measure(Experiment("random", group, 2), defaults, 1e9, 1, seed)
-    expect listing.stdout == "{csv_header}\n{comparison.as_csv(row)}\n"
+    results = Experiment("random", group, 2).run(setup, [])
+    expect listing.stdout == "{csv_header}\n{comparison.as_csv(results)}\n"
   })
 }
 

@@ -1,5 +1,6 @@
 // The command line. The comments here are its help.
 import cli
+import ./experiment { Setup }
 import ./moments
 import ./shape { NodeCount, Shape, max_nodes }
 import ./simulation { Chance, Conditions, Span }
@@ -120,6 +121,10 @@ pub fn Options.conditions(self) -> Conditions {
     crash_rate: @crash_rate,
     downtime: @downtime,
   }
+}
+
+pub fn Options.setup(self, trials: TrialCount) -> Setup {
+  Setup { conditions: @conditions(), time_limit: @time_limit(), trials, seed: @seed }
 }
 
 pub fn Options.time_limit(self) -> F64 {

@@ -1,34 +1,10 @@
 // The CSV that `curve` prints: how an experiment's trials stood at each moment.
 import csv
-import ./experiment { Experiment, History, is_complete }
+import ./experiment { Measurement, Results, is_complete }
 import ./moments { moment_text }
-import ./simulation { Conditions }
 import ./statistics { Rounded, gaps_add_up, mean, rounding_keeps_gap, standard_error }
 import ./trial { Snapshot }
 import ./vote { Stance }
-
-// The trials of one experiment, each with a snapshot for every moment.
-pub type Plot { label: Text, nodes: Int, margin: i128, moments: List<F64>, trials: List<History> }
-  claim every each in @trials { is_complete(each, @moments.size, @nodes, @margin) }
-
-pub fn Plot.measure(
-  experiment: Experiment,
-  conditions: Conditions,
-  moments: [F64],
-  trials: Size,
-  seed: Int,
-) -> Plot {
-  claim result.margin == experiment.total() and result.nodes == experiment.group.members.size
-  claim result.trials.size == trials
-
-  Plot {
-    label: experiment.label,
-    nodes: experiment.group.members.size,
-    margin: experiment.total(),
-    moments,
-    trials: experiment.watch(conditions, moments, trials, seed),
-  }
-}
 
 const state_columns = "time,plus,lean_plus,undecided,lean_minus,minus,plus_weight,minus_weight"
 
@@ -41,38 +17,41 @@ pub fn header(is_each: Bool) -> Text {
 }
 
 // Has a line of means for each moment, or with `is_each`, a line for each trial and moment.
-pub fn Plot.as_csv(self, is_each: Bool) -> Text {
+pub fn as_csv(results: Results, is_each: Bool) -> Text {
   var text = ""
   if is_each {
-    for trial in @trials {
-      for at in 0..@moments.size {
-        csv.add_exact_row(edit text, @trial_cells(trial, at), ',', :lf)
+    for trial in results.trials {
+      for at in 0..results.moments.size {
+        csv.add_exact_row(edit text, trial_cells(results, trial, at), ',', :lf)
       }
     }
   } else {
-    for at in 0..@moments.size { csv.add_exact_row(edit text, @mean_cells(at), ',', :lf) }
+    for at in 0..results.moments.size {
+      csv.add_exact_row(edit text, mean_cells(results, at), ',', :lf)
+    }
   }
 
   text.trim_suffix("\n")
 }
 
-fn Plot.trial_cells(self, trial: History, at: Size) -> List<Text> {
-  proved require at < @moments.size, is_complete(trial, @moments.size, @nodes, @margin)
+fn trial_cells(results: Results, trial: Measurement, at: Size) -> List<Text> {
+  proved require at < results.moments.size,
+    is_complete(trial, results.moments.size, results.nodes, results.margin)
 
   // The weights that are printed differ by the margin beside them.
-  claim result.size == 14 and result[2] == "{@margin}" and any plus: i128 {
+  claim result.size == 14 and result[2] == "{results.margin}" and any plus: i128 {
     any minus: i128 {
-      result[10] == "{plus}" and result[11] == "{minus}" and plus - minus == @margin
+      result[10] == "{plus}" and result[11] == "{minus}" and plus - minus == results.margin
     }
   }
 
   snapshot = trial.snapshots[at]
   [
-    @label,
-    "{@nodes}",
-    "{@margin}",
+    results.label,
+    "{results.nodes}",
+    "{results.margin}",
     "{trial.seed}",
-    moment_text(@moments[at]),
+    moment_text(results.moments[at]),
     "{snapshot.census.count(:plus)}",
     "{snapshot.census.count(:leans_plus)}",
     "{snapshot.census.count(:undecided)}",
@@ -85,32 +64,38 @@ fn Plot.trial_cells(self, trial: History, at: Size) -> List<Text> {
   ]
 }
 
-fn Plot.mean_cells(self, at: Size) -> List<Text> {
-  proved require at < @moments.size
+fn mean_cells(results: Results, at: Size) -> List<Text> {
+  proved require at < results.moments.size
 
   // The weights that are printed differ by exactly the margin beside them, even after rounding.
-  claim result.size == 14 and result[2] == "{@margin}" and any plus: Rounded {
+  claim result.size == 14 and result[2] == "{results.margin}" and any plus: Rounded {
     any minus: Rounded {
       result[9] == plus.text()
         and result[10] == minus.text()
-        and plus.units - minus.units == @margin * 10_000
+        and plus.units - minus.units == results.margin * 10_000
     }
   }
 
   // No mean leaves out a trial.
-  claim before mean(values) { values.size == @trials.size }
+  claim before mean(values) { values.size == results.trials.size }
 
-  snapshots = @trials.map(trial => trial.snapshots[at])
+  snapshots = results.trials.map(trial => trial.snapshots[at])
   plus_weights = snapshots.map(snapshot => snapshot.plus_weight)
   minus_weights = snapshots.map(snapshot => snapshot.minus_weight)
   (plus_mean, minus_mean) = (mean(plus_weights), mean(minus_weights))
-  proof gaps_add_up(plus_weights, minus_weights, @margin)
-  proof rounding_keeps_gap(plus_mean, minus_mean, minus_weights.sum(), snapshots.size, @margin)
+  proof gaps_add_up(plus_weights, minus_weights, results.margin)
+  proof rounding_keeps_gap(
+    plus_mean,
+    minus_mean,
+    minus_weights.sum(),
+    snapshots.size,
+    results.margin,
+  )
   [
-    @label,
-    "{@nodes}",
-    "{@margin}",
-    moment_text(@moments[at]),
+    results.label,
+    "{results.nodes}",
+    "{results.margin}",
+    moment_text(results.moments[at]),
     mean_count(snapshots, :plus),
     mean_count(snapshots, :leans_plus),
     mean_count(snapshots, :undecided),

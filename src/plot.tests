@@ -1,4 +1,6 @@
 import ./census { Census }
+import ./experiment { results_of }
+import ./trial { Outcome }
 
 // Its strip is as in the timeline of `run`, and its margin is -2.
 fn shown(
@@ -17,32 +19,37 @@ fn shown(
   }
 }
 
-fn plot_of(trials: [History]) -> Plot {
-  Plot { label: "a,b", nodes: 10, margin: -2, moments: [0.5, 7.0], trials }
+fn csv_of(trials: [Measurement], is_each: Bool) -> Text {
+  as_csv(results_of("a,b", 10, -2, trials, [0.5, 7.0]), is_each)
 }
 
-fn three_trials() -> List<History> {
+// A curve doesn't print how a trial ended.
+fn watched(seed: Int, snapshots: [Snapshot]) -> Measurement {
+  Measurement { seed, snapshots, outcome: Outcome {} }
+}
+
+fn three_trials() -> List<Measurement> {
   [
-    History { seed: 11, snapshots: [shown("+pp...mmm-", 6), shown("mmmmmmmm--", 0, true, true)] },
-    History { seed: 12, snapshots: [shown("++p...mmm-", 8), shown("mmmmmmmmm-", 0, true)] },
-    History { seed: 13, snapshots: [shown("++pp..mmm-", 9), shown("+p.mmmm---", 1)] },
+    watched(11, [shown("+pp...mmm-", 6), shown("mmmmmmmm--", 0, true, true)]),
+    watched(12, [shown("++p...mmm-", 8), shown("mmmmmmmmm-", 0, true)]),
+    watched(13, [shown("++pp..mmm-", 9), shown("+p.mmmm---", 1)]),
   ]
 }
 
 test "a line of means counts every trial, whether or not it's over" {
-  expect plot_of(three_trials()).as_csv(false).lines() == [
+  expect csv_of(three_trials(), is_each: false).lines() == [
     `"a,b",10,-2,0.5000,1.6667,1.6667,2.6667,3.0000,1.0000,7.6667,9.6667,0.8819,0,0`,
     `"a,b",10,-2,7.0000,0.3333,0.3333,0.3333,7.0000,2.0000,0.3333,2.3333,0.3333,2,1`,
   ]
 }
 
 test "one trial has no weight_error" {
-  expect plot_of(three_trials()[..1]).as_csv(false).lines()[0]
+  expect csv_of(three_trials()[..1], is_each: false).lines()[0]
     == `"a,b",10,-2,0.5000,1.0000,2.0000,3.0000,3.0000,1.0000,6.0000,8.0000,,0,0`
 }
 
 test "single trials go by trial, and then by time" {
-  expect plot_of(three_trials()[..2]).as_csv(true).lines() == [
+  expect csv_of(three_trials()[..2], is_each: true).lines() == [
     `"a,b",10,-2,11,0.5000,1,2,3,3,1,6,8,0,0`,
     `"a,b",10,-2,11,7.0000,0,0,0,8,2,0,2,1,1`,
     `"a,b",10,-2,12,0.5000,2,1,3,3,1,8,10,0,0`,
@@ -52,9 +59,9 @@ test "single trials go by trial, and then by time" {
 
 // The time in a line of means, which has to be that in a single trial's line too.
 fn printed_time(moment: F64) -> Text {
-  plot = Plot { ..plot_of(three_trials()), label: "any", moments: [moment, 1e100] }
-  time = plot.as_csv(false).split(',').list()[3]
-  expect plot.as_csv(true).split(',').list()[4] == time
+  results = results_of("any", 10, -2, three_trials(), [moment, 1e100])
+  time = as_csv(results, is_each: false).split(',').list()[3]
+  expect as_csv(results, is_each: true).split(',').list()[4] == time
   time
 }
 
