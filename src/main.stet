@@ -78,37 +78,53 @@ fn run(options: Options, file: cli.FileOrDash, is_traced: Bool) -> u8 {
   if trial.outcome.verdict is none { 1 } else { 0 }
 }
 
-// The header and every experiment so far have been printed, and nothing is left in the buffer.
-spec fn is_csv_up_to_date() -> Bool {
-  Console.print.calls.size == 1 + Experiment.run.calls.size
-    and after Console.print(_) returned _ { Stdout.flush called }
+// How the experiments are printed. A table comes at the end, and the others are CSV, which is
+// printed as it goes.
+type Output = comparison_table | comparison_csv | curve(Curve)
+
+// If the output is CSV, its header and every experiment so far have been printed, and nothing is
+// left in the buffer.
+spec fn is_up_to_date(output: Output) -> Bool {
+  if output is not :comparison_table {
+    Console.print.calls.size == 1 + Experiment.run.calls.size
+      and after Console.print(_) returned _ { Stdout.flush called }
+  }
 }
 
-fn compare(options: Options, files: [cli.FileOrDash], request: Selection, is_csv: Bool) -> u8 {
-  // Slow work never keeps the CSV waiting, and a refusal never waits for a graph to be built.
-  claim before Shape.build(_) {
-    if is_csv { is_csv_up_to_date() }
-  }
+// The whole of `compare` and `curve`, which only differ in what they look at and print.
+fn run_experiments(
+  options: Options,
+  files: [cli.FileOrDash],
+  request: Selection,
+  output: Output,
+) -> u8 {
+  // Slow work never keeps the CSV waiting, and the last experiment isn't left out.
+  claim before Shape.build(_) { is_up_to_date(output) }
+  claim before Experiment.run(_) { is_up_to_date(output) }
+  claim if succeeds { is_up_to_date(output) }
 
-  claim before Experiment.run(_) {
-    if is_csv { is_csv_up_to_date() }
-  }
+  // A refusal prints nothing, and never waits for a graph to be built.
+  claim if fails { Console.print never called and Shape.build never called }
 
-  claim if fails { Shape.build never called }
-
-  // The last experiment isn't left out.
-  claim if succeeds and is_csv { is_csv_up_to_date() }
-
-  // What's printed after an experiment is that experiment's lines.
+  // CSV begins with its header, and what's printed after an experiment is that experiment's lines.
   claim before Console.print(text) {
-    if is_csv {
-      if Experiment.run called {
-        last Experiment.run returned measured
+    match output {
+      :comparison_table => true
+      :comparison_csv => if Experiment.run called {
+        last Experiment.run returned latest
           and last comparison.as_csv(listed) returned lines
-          and identical(listed, measured)
+          and identical(listed, latest)
           and text == lines
       } else {
         text == comparison.csv_header
+      }
+      :curve(_) => if Experiment.run called {
+        last Experiment.run returned latest
+          and last plot.as_csv(listed, _) returned lines
+          and identical(listed, latest)
+          and text == lines
+      } else {
+        last plot.header(_) returned heading and text == heading
       }
     }
   }
@@ -116,57 +132,31 @@ fn compare(options: Options, files: [cli.FileOrDash], request: Selection, is_csv
   setup = options.setup(request.trials)
   supplied = files.map(file => ("{file.text()}", read_group(file)))
   planned = comparison.plan(request, supplied, options.growth_time())
-  if is_csv { print_now(comparison.csv_header) }
-
-  var rows = List<Results>(), is_all_certified = true
-  for series in planned {
-    group = series.build_group(options.seed)
-    for margin in series.margins {
-      results = Experiment(series.label, group, margin).run(setup, [])
-      if results.trials.any(trial => trial.outcome.verdict is none) { is_all_certified = false }
-      if is_csv { print_now(comparison.as_csv(results)) } else { rows.push(results) }
-    }
+  moments: List<F64> = if output is :curve(how) { how.moments(setup.time_limit) } else { [] }
+  match output {
+    :comparison_table => {}
+    :comparison_csv => print_now(comparison.csv_header)
+    :curve(how) => print_now(plot.header(how.each))
   }
 
-  if not is_csv { Console.print(comparison.as_table(rows)) }
-  if is_all_certified { 0 } else { 1 }
-}
-
-fn curve(options: Options, files: [cli.FileOrDash], request: Selection, how: Curve) -> u8 {
-  // Slow work never keeps the CSV waiting, and the last experiment isn't left out.
-  claim before Shape.build(_) { is_csv_up_to_date() }
-  claim before Experiment.run(_) { is_csv_up_to_date() }
-  claim if succeeds { is_csv_up_to_date() }
-
-  claim if fails { Console.print never called and Shape.build never called }
-
-  // What's printed after an experiment is that experiment's lines.
-  claim before Console.print(text) {
-    if Experiment.run called {
-      last Experiment.run returned latest
-        and last plot.as_csv(listed, _) returned lines
-        and identical(listed, latest)
-        and text == lines
-    } else {
-      last plot.header(_) returned heading and text == heading
-    }
-  }
-
-  setup = options.setup(request.trials)
-  supplied = files.map(file => ("{file.text()}", read_group(file)))
-  planned = comparison.plan(request, supplied, options.growth_time())
-  moments = how.moments(options.time_limit())
-  print_now(plot.header(how.each))
-
+  var for_table = List<Results>(), is_all_certified = true
   for series in planned {
-    group = series.build_group(options.seed)
+    group = series.build_group(setup.seed)
     for margin in series.margins {
       results = Experiment(series.label, group, margin).run(setup, moments)
-      print_now(plot.as_csv(results, how.each))
+      if results.trials.any(trial => trial.outcome.verdict is none) { is_all_certified = false }
+      match output {
+        :comparison_table => for_table.push(results)
+        :comparison_csv => print_now(comparison.as_csv(results))
+        :curve(how) => print_now(plot.as_csv(results, how.each))
+      }
     }
   }
 
-  0
+  if output is :comparison_table { Console.print(comparison.as_table(for_table)) }
+
+  // For a curve, running out of time is no failure.
+  if is_all_certified or output is :curve(_) { 0 } else { 1 }
 }
 
 fn dispatch(options: Options) -> u8 {
@@ -175,8 +165,13 @@ fn dispatch(options: Options) -> u8 {
 
   match options.command {
     :run(file, how) => run(options, file, how.trace)
-    :compare(files, request, how) => compare(options, files, request, how.csv)
-    :curve(files, request, how) => curve(options, files, request, how)
+    :compare(files, request, how) => run_experiments(
+      options,
+      files,
+      request,
+      if how.csv { :comparison_csv } else { :comparison_table },
+    )
+    :curve(files, request, how) => run_experiments(options, files, request, :curve(how))
   }
 }
 
