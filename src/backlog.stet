@@ -1,6 +1,6 @@
 // The limit on the messages that a trial may pile up. Nodes go on sending while their messages
 // travel, so each adds to the pile for as long as the delay, or until the trial is stopped.
-import ./group { InvalidGroup }
+import ./refusal { Refusal }
 
 const max_backlog = 2_000_000
 
@@ -13,7 +13,7 @@ pub fn check(name: Str, nodes: Size, growth_time: F64) {
   claim succeeds == is_within_limit(nodes, growth_time)
 
   if F64(nodes) * growth_time <= F64(max_backlog) { return }
-  fail InvalidGroup {
+  fail Refusal {
     reason: "{name}: too many messages would pile up. The number of nodes, here {nodes}, times the"
       + " smaller of --delay and --max-time can be at most {max_backlog}",
   }

@@ -6,10 +6,11 @@ import unicode
 import ./backlog { is_within_limit }
 import ./census { Verdict }
 import ./experiment { Results, does_margin_fit, percentile }
-import ./group { Group, InvalidGroup, is_result_as_written }
+import ./group { Group, is_result_as_written }
 import ./options { Selection }
 import ./shape { NodeCount, Shape }
 import ./story { announcement, signed, true_announcement }
+import ./refusal { Refusal }
 
 const default_sizes: List<NodeCount> = [36]
 const default_margins: List<Int> = [0, 1, 2, 8]
@@ -43,7 +44,7 @@ fn Series.new(label: Str, graph: Graph, margins: [Int], growth_time: F64) -> Ser
   size = graph.size()
   backlog.check(label, size, growth_time)
   if margins.first_where(margin => not (-size <= margin <= size)) is some(margin) {
-    fail InvalidGroup {
+    fail Refusal {
       reason: "{label}: {size.with_noun("node", "nodes")} can't have a margin of {margin}",
     }
   }

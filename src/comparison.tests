@@ -38,7 +38,7 @@ test "a margin can't be larger than the group" {
     Selection { ..request, margin: [1, each(4, -4, Int.min_value())] },
     supplied,
     1.0,
-  ) fails InvalidGroup { .. }
+  ) fails Refusal { .. }
 }
 
 fn win_at(time: F64) -> Measurement {

@@ -2,6 +2,7 @@
 import graph
 import ./message { NodeId }
 import ./reading { Reading, max_decimals, units_in_one }
+import ./refusal { Refusal }
 
 pub data Member { name: Text, contacts: List<NodeId> = [] }
 
@@ -14,13 +15,11 @@ pub type Group {
 }
   claim @rounded_off.size <= @votes.size == @members.size
 
-pub data InvalidGroup { reason: Text }
-
 // A link works both ways, and counts once however often it's listed.
 pub fn Group.new(votes: [(Text, Int)], links: [(NodeId, NodeId)]) -> Group {
   claim if succeeds { is_result_as_written(result) }
 
-  if votes.is_empty() { fail InvalidGroup { reason: "there are no votes" } }
+  if votes.is_empty() { fail Refusal { reason: "there are no votes" } }
 
   var members = votes.map(((name, _)) => Member { name })
   var islands = graph.UnionFind()
@@ -32,9 +31,7 @@ pub fn Group.new(votes: [(Text, Int)], links: [(NodeId, NodeId)]) -> Group {
 
   for id in 0..members.size {
     if islands.find(id) != islands.find(0) {
-      fail InvalidGroup {
-        reason: "no chain of links joins {members[0].name} to {members[id].name}",
-      }
+      fail Refusal { reason: "no chain of links joins {members[0].name} to {members[id].name}" }
     }
 
     members[id].contacts.sort()
@@ -93,7 +90,7 @@ pub fn Group.check_rounding(self, name: Str) {
     "No power of ten can keep the result in 64 bits"
   }
 
-  fail InvalidGroup {
+  fail Refusal {
     reason: "{name}: rounding would change the result. The votes add up to {sum} as written, but to"
       + " {total} once rounded. {advice}",
   }
@@ -127,8 +124,8 @@ fn Group.written_sign(self) -> i128 {
 
 pub fn Group.link_count(self) -> Int { @members.sum(member => member.contacts.size) / 2 }
 
-fn invalid_line(index: Int, reason: Str) -> InvalidGroup {
-  InvalidGroup { reason: "line {index + 1}: {reason}" }
+fn invalid_line(index: Int, reason: Str) -> Refusal {
+  Refusal { reason: "line {index + 1}: {reason}" }
 }
 
 // Unicode's line endings, apart from LF. CR LF comes first, so that it counts once.

@@ -6,12 +6,13 @@ import system
 import ./backlog { is_within_limit }
 import ./comparison
 import ./experiment { Experiment, Results }
-import ./group { Group, InvalidGroup, written_total }
+import ./group { Group, written_total }
 import ./options { Curve, Options, Selection, with_limit }
 import ./plot
 import ./shape { Shape }
 import ./story
 import ./trial { Trial }
+import ./refusal { Refusal }
 
 // No command builds a standard graph, or starts an experiment, that's beyond the limits.
 claim before Shape.build(kind, size) {
@@ -39,8 +40,8 @@ fn name_of(file: cli.FileOrDash) -> Text {
 fn read_group(file: cli.FileOrDash) -> Group {
   bytes = io.reader_or_stdin(file.path()).read_all()
   name = name_of(file)
-  text = bytes.utf8() else fail InvalidGroup { reason: "{name}: it isn't UTF-8 text" }
-  Group.parse(text) catch e { fail InvalidGroup { reason: "{name}: {e.reason}" } }
+  text = bytes.utf8() else fail Refusal { reason: "{name}: it isn't UTF-8 text" }
+  Group.parse(text) catch e { fail Refusal { reason: "{name}: {e.reason}" } }
 }
 
 // Output to a file or a pipe is buffered, so stopping the program would lose it.
@@ -179,7 +180,7 @@ fn main() -> u8 {
   options = cli.read<Options>("majority") catch e { return cli.report(with_limit(e)) }
   dispatch(options) catch e {
     reason = match e {
-      InvalidGroup(invalid) => invalid.reason
+      Refusal(refused) => refused.reason
       io.Error(error) => "{error.unquoted()}"
     }
 
