@@ -1,5 +1,6 @@
 import sim
 import ./census { Verdict }
+import ./reading { Reading }
 import ./samples { line_of, stormy }
 import ./shape { Shape }
 
@@ -72,7 +73,7 @@ fn is_by(time: F64?, moment: F64) -> Bool { time is some(at) and at <= moment }
 test "setting up a trial takes no more memory than on a line, whatever the links and the names" {
   size = 100
   links = List.filled_by(size - 1, id => (Size(id), Size(id + 1)))
-  named = Group(List.filled_by(size, id => ("{"n".repeat(1000)}{id}", 0)), links)
+  named = Group(List.filled_by(size, id => ("{"n".repeat(1000)}{id}", Reading { vote: 0 })), links)
   group = each(List.filled(1, named) + Shape.all.map(shape => group_of(shape, size)))
   margin: Int? = each(none, 0)
   expect setup_bytes(group, margin) == setup_bytes(group_of(:line, size), margin)
@@ -91,12 +92,12 @@ fn setup_bytes(group: Group, margin: Int?) -> (Int, Int) {
 test "each trial deals the same votes to different nodes" {
   group = group_of(:ring, 20)
   experiment = Experiment("ring", group, 2)
-  (first, second) = (experiment.deal(1).votes, experiment.deal(2).votes)
+  (first, second) = (experiment.deal(1).votes(), experiment.deal(2).votes())
   expect first != second and first.sorted() == second.sorted() and first.sum() == 2
 }
 
 test "without a margin, the votes stay where they were put" {
-  expect Experiment("own", line_of([5, 0, -2]), none).deal(1).votes == [5, 0, -2]
+  expect Experiment("own", line_of([5, 0, -2]), none).deal(1).votes() == [5, 0, -2]
 }
 
 test "a percentile counts unfinished trials as the slowest" {

@@ -10,14 +10,15 @@ pub data Member { name: Text, contacts: List<NodeId> = [] }
 pub type Group {
   // Every trial has its own votes, but shares these, since there may be millions of links.
   pub readonly members: Frozen<List<Member>>,
-  pub readonly votes: List<Int>,
-  rounded_off: List<Int> = [],  // of each vote, in units, if they were read from a file
+  pub readonly readings: List<Reading>,  // each member's vote
 }
-  claim @rounded_off.size <= @votes.size == @members.size
+  claim @readings.size == @members.size
 
 // A link works both ways, and counts once however often it's listed.
-pub fn Group.new(votes: [(Text, Int)], links: [(NodeId, NodeId)]) -> Group {
-  claim if succeeds { is_result_as_written(result) }
+pub fn Group.new(votes: [(Text, Reading)], links: [(NodeId, NodeId)]) -> Group {
+  claim if succeeds and every vote in votes { vote.1.rounded_off == 0 } {
+    is_result_as_written(result)
+  }
 
   if votes.is_empty() { fail Refusal { reason: "there are no votes" } }
 
@@ -38,7 +39,7 @@ pub fn Group.new(votes: [(Text, Int)], links: [(NodeId, NodeId)]) -> Group {
     members[id].contacts.dedup()
   }
 
-  Group { members: Frozen.of(members), votes: votes.map(((_, vote)) => vote) }
+  Group { members: Frozen.of(members), readings: votes.map(((_, reading)) => reading) }
 }
 
 pub spec fn have_same_contacts(a: Group, b: Group) -> Bool {
@@ -48,23 +49,26 @@ pub spec fn have_same_contacts(a: Group, b: Group) -> Bool {
 
 pub fn Group.with_votes(self, votes: [Int]) -> Group {
   require votes.size == @members.size
-  claim result.votes == votes
+  claim result.votes() == votes
   claim result.total() == votes.sum()
   claim have_same_contacts(result, self)
   claim is_result_as_written(result)
 
-  Group { members: @members, votes }
+  Group { members: @members, readings: votes.map(vote => Reading { vote }) }
 }
 
-pub fn Group.total(self) -> i128 {
-  claim result == @votes.sum()
+// The whole numbers that the nodes start with.
+pub fn Group.votes(self) -> List<Int> { @readings.map(reading => reading.vote) }
 
-  @votes.sum(vote => i128(vote))
+pub fn Group.total(self) -> i128 {
+  claim result == @votes().sum()
+
+  @readings.sum(reading => i128(reading.vote))
 }
 
 // The sum of the votes before they were rounded, in units.
 pub spec fn written_total(group: Group) -> Int {
-  group.total() * units_in_one + group.rounded_off.sum()
+  group.total() * units_in_one + group.readings.sum(reading => reading.rounded_off)
 }
 
 pub spec fn is_result_as_written(group: Group) -> Bool {
@@ -77,7 +81,6 @@ pub spec fn is_result_as_written(group: Group) -> Bool {
 // used.
 pub fn Group.check_rounding(self, name: Str) {
   claim succeeds == is_result_as_written(self)
-  claim if @rounded_off.sum() == 0 { succeeds }
 
   total = @total()
   written = @written_sign()
@@ -103,9 +106,9 @@ fn Group.smallest_safe_factor(self) -> Int? {
   for power in 1..=max_decimals {
     factor = 10.pow(power)
     var total: i128 = 0
-    for id, rounded_off in @rounded_off {
+    for reading in @readings {
       // A vote that's too large stays so at every later power.
-      scaled = try Reading { vote: @votes[id], rounded_off }.times(factor)
+      scaled = try reading.times(factor)
       total += scaled.vote
     }
 
@@ -117,7 +120,7 @@ fn Group.smallest_safe_factor(self) -> Int? {
 
 // The written total may have too many units for an i128, so its whole part is kept apart.
 fn Group.written_sign(self) -> i128 {
-  rounded_off = @rounded_off.sum(units => i128(units))
+  rounded_off = @readings.sum(reading => i128(reading.rounded_off))
   whole = @total() + rounded_off.floor_div(units_in_one)
   if whole != 0 { whole.sign() } else { rounded_off.floor_mod(units_in_one).sign() }
 }
@@ -148,12 +151,9 @@ fn with_lf_endings(take text: Text) -> Text {
 // Reads lines of `vote NAME NUMBER` and `link NAME NAME`, in any order. A # begins a comment.
 pub fn Group.parse(text: Str) -> Group {
   var ids = Map<Text, NodeId>()
-  var votes = List<(Text, Int)>()
-  var rounded_off = List<Int>()
+  var votes = List<(Text, Reading)>()
   var named_links = List<(Int, Text, Text)>()
   for index, line in with_lf_endings(text).lines() {
-    invariant rounded_off.size == votes.size
-
     match line.cut('#').0.words().list() {
       [] => {}
       ["vote", name, number] => {
@@ -162,10 +162,9 @@ pub fn Group.parse(text: Str) -> Group {
         }
 
         if ids.has(name) { fail invalid_line(index, "{name} already has a vote") }
-        written = Reading.parse(number) catch e { fail invalid_line(index, e.reason) }
+        reading = Reading.parse(number) catch e { fail invalid_line(index, e.reason) }
         ids[name] = votes.size
-        votes.push((name, written.vote))
-        rounded_off.push(written.rounded_off)
+        votes.push((name, reading))
       }
       ["link", first, second] => named_links.push((index, first, second))
       else => fail invalid_line(index, "expected `vote NAME NUMBER` or `link NAME NAME`")
@@ -183,5 +182,5 @@ pub fn Group.parse(text: Str) -> Group {
     links.push((a, b))
   }
 
-  Group { ..Group(votes, links), rounded_off }
+  Group(votes, links)
 }

@@ -9,7 +9,7 @@ test "lines come in any order, with comments, blanks and repeated links" {
     Member { name: "b", contacts: [0, 2] },
     Member { name: "c", contacts: [1] },
   ]
-  expect group.votes == [3, -5, 0]
+  expect group.votes() == [3, -5, 0]
   expect group.total() == -2 and group.link_count() == 2
 }
 
@@ -73,7 +73,7 @@ test "a file is accepted just if it's connected, with the votes and links that i
     expect member.contacts.map(other => Int(other)) == contacts
   }
 
-  expect Group.parse(text).votes == votes
+  expect Group.parse(text).votes() == votes
 }
 
 // Each way that Unicode has to end a line.
@@ -116,7 +116,7 @@ test "every line counts, however it ends and whatever its comment says" (
     Member { name: "b", contacts: [0, 2] },
     Member { name: "c", contacts: [1] },
   ]
-  expect group.votes == votes
+  expect group.votes() == votes
   expect refusal("{text}vote a 0") == "line 6: a already has a vote"
 }
 
@@ -135,7 +135,7 @@ test "a group's own votes may be used just if rounding keeps the sign of their t
   quarters = List.filled(1, first) + rest
   rounded = quarters.map(count => (count.abs() + 2) / 4 * count.sign())
   votes = quarters.map(count => (F64(count) / 4.0).to_fixed(2))
-  expect Group.parse(file_of(votes)).votes == rounded
+  expect Group.parse(file_of(votes)).votes() == rounded
   expect does_pass_rounding(votes) == (rounded.sum().sign() == quarters.sum().sign())
 }
 

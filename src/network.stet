@@ -73,15 +73,15 @@ spec fn total_counted(nodes: [Node], round: Int) -> Int {
   range_list(0, nodes.size).sum(id => weight_counted(nodes, round, id))
 }
 
-pub fn Network.new(votes: [Int]) -> Network {
-  claim result.original == votes
+pub fn Network.new(take votes: List<Int>) -> Network {
+  claim result.original == old votes
 
   // Each node starts with its own vote, and no leaning.
-  claim result.nodes.size == votes.size
-  claim every id, weight in votes { due(result.nodes, id) == Vote { weight } }
+  claim result.nodes.size == old votes.size
+  claim every id, weight in old votes { due(result.nodes, id) == Vote { weight } }
 
   nodes = List.filled_by(votes.size, id => Node(id, votes[id]))
-  Network { original: votes, nodes, collector: Collector(votes.size) }
+  Network { nodes, collector: Collector(votes.size), original: votes }
 }
 
 // The vote that a node will hold once its unfinished exchange is over. No node can see this.

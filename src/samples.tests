@@ -1,5 +1,6 @@
 // Inputs that several modules' tests share.
 import ./group { Group }
+import ./reading { Reading }
 import ./simulation { Conditions }
 
 pub const stormy = Conditions {
@@ -13,7 +14,7 @@ pub const stormy = Conditions {
 // Its nodes are named n0, n1 and so on.
 pub fn line_of(votes: [Int]) -> Group {
   Group(
-    List.filled_by(votes.size, id => ("n{id}", votes[id])),
+    List.filled_by(votes.size, id => ("n{id}", Reading { vote: votes[id] })),
     List.filled_by(votes.size - 1, id => (Size(id), Size(id + 1))),
   )
 }

@@ -2,6 +2,7 @@
 import random
 import ./group { Group, is_result_as_written }
 import ./message { NodeId }
+import ./reading { Reading }
 
 pub type Shape = complete | random | grid | star | ring | line
 
@@ -12,7 +13,10 @@ pub type NodeCount = Int where 1 <= it <= max_nodes
 pub fn Shape.build(self, size: NodeCount, edit rng: random.Rng) -> Group {
   claim result.members.size == size and is_result_as_written(result)
 
-  Group(List.filled_by(size, id => ("n{id}", 0)), @links(size, edit rng)) catch _ {
+  Group(
+    List.filled_by(size, id => ("n{id}", Reading { vote: 0 })),
+    @links(size, edit rng),
+  ) catch _ {
     panic("every shape is connected")
   }
 }

@@ -49,7 +49,7 @@ pub type Simulation {
   pub readonly events: List<Event> = [],  // of the latest step
 }
   // The total that the network keeps is that of the group's votes.
-  claim @network.original == @group.votes
+  claim @network.original == @group.votes()
   claim every method { @group == old @group }
   // Nodes only meet their contacts.
   claim every sent in @network.wire {
@@ -70,7 +70,7 @@ pub fn Simulation.new(group: Group, conditions: Conditions, seed: i128) -> Simul
     group,
     conditions,
     rng: random.new(seed),
-    network: Network(group.votes),
+    network: Network(group.votes()),
     health: List.filled(group.members.size, :up),
   }
 

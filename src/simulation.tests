@@ -1,5 +1,6 @@
 import ./census { Verdict }
 import ./message { Answer, Offer, Receipt }
+import ./reading { Reading }
 import ./samples { line_of, stormy }
 import ./vote { Vote }
 
@@ -294,7 +295,10 @@ test "the collector's messages are lost and repeated as often as the nodes'" {
 }
 
 test "a node picks each of its contacts equally often" {
-  star = Group(List.filled(21, ("", 0)), List.filled_by(20, at => (Size(0), Size(at + 1))))
+  star = Group(
+    List.filled(21, ("", Reading { vote: 0 })),
+    List.filled_by(20, at => (Size(0), Size(at + 1))),
+  )
   var picks = [0; 21]
   for seed in 0..2000 {
     var simulation = Simulation(star, Conditions {}, seed)

@@ -58,7 +58,8 @@ pub fn signed(number: i128) -> Text {
 type Layout { node_count: Int, weight_width: Int }
 
 fn Layout.new(group: Group) -> Layout {
-  largest = group.votes.map(vote => i128(vote).abs()).max() else panic("a group is never empty")
+  largest = group.readings.map(reading => i128(reading.vote).abs()).max()
+    else panic("a group is never empty")
   node_count = group.members.size
   Layout { node_count, weight_width: max(signed(2 * largest * node_count).size, "in transit".size) }
 }

@@ -44,7 +44,7 @@ test "the running tally is true, and once settled a group stays settled" (
 // Works out an outcome from its definition, by looking at every node after every step. A milestone
 // is the moment from which something stays true, so it's cleared whenever that's false.
 fn plain_outcome(group: Group, seed: Int) -> Outcome {
-  sign = group.votes.sum().sign()
+  sign = group.votes().sum().sign()
   side: Side = if sign > 0 { :plus } else { :minus }
   var simulation = Simulation(group, stormy, seed), outcome = Outcome {}
   loop {
