@@ -8,6 +8,7 @@ import ./census { Verdict }
 import ./experiment { Results, does_margin_fit, percentile }
 import ./group { Group, is_result_as_written }
 import ./options { Selection }
+import ./rounding
 import ./shape { NodeCount, Shape }
 import ./story { announcement, signed, true_announcement }
 import ./refusal { Refusal }
@@ -50,7 +51,7 @@ fn Series.new(label: Str, graph: Graph, margins: [Int], growth_time: F64) -> Ser
   }
 
   // With no margins, the group keeps its own votes.
-  if margins.is_empty() and graph is :own(group) { group.check_rounding(label) }
+  if margins.is_empty() and graph is :own(group) { rounding.check(label, group) }
   Series {
     label,
     graph,

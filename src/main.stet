@@ -7,8 +7,10 @@ import ./backlog { is_within_limit }
 import ./comparison
 import ./experiment { Experiment, Results }
 import ./group { Group, written_total }
+import ./group_file
 import ./options { Curve, Options, Selection, with_limit }
 import ./plot
+import ./rounding
 import ./shape { Shape }
 import ./story
 import ./trial { Trial }
@@ -41,7 +43,7 @@ fn read_group(file: cli.FileOrDash) -> Group {
   bytes = io.reader_or_stdin(file.path()).read_all()
   name = name_of(file)
   text = bytes.utf8() else fail Refusal { reason: "{name}: it isn't UTF-8 text" }
-  Group.parse(text) catch e { fail Refusal { reason: "{name}: {e.reason}" } }
+  group_file.parse(text) catch e { fail Refusal { reason: "{name}: {e.reason}" } }
 }
 
 // Output to a file or a pipe is buffered, so stopping the program would lose it.
@@ -69,7 +71,7 @@ fn run(options: Options, file: cli.FileOrDash, is_traced: Bool) -> u8 {
 
   group = read_group(file)
   backlog.check(name_of(file), group.members.size, options.growth_time())
-  group.check_rounding(name_of(file))
+  rounding.check(name_of(file), group)
   var trial = Trial(group, options.conditions(), options.seed)
   story.tell(edit trial, group, options.time_limit(), is_traced, line => {
     // The next row may be hours away. A trace needs no flush, since it keeps filling the buffer.

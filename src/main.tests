@@ -329,7 +329,7 @@ fn each_network_option() -> (Str, Conditions) {
 
 // Runs a trial without going through the command line.
 fn outcome_on_chain(conditions: Conditions, seed: Int) -> Outcome {
-  group = Group.parse(chain)
+  group = group_file.parse(chain)
   var trial = Trial(group, conditions, seed)
   trial.run_until(100_000.0, (_, _) => {})
   expect trial.outcome.crashes > 0  // Or else the downtime wouldn't matter.
