@@ -99,12 +99,3 @@ fn Experiment.deal(self, seed: Int) -> Group {
   rng.shuffle(edit votes)
   @group.with_votes(votes)
 }
-
-// Returns the time by which `percent` of the trials were done, or none if too few ever were.
-// Unfinished trials count as the slowest, since leaving them out would flatter a slow graph.
-pub fn percentile(times: [F64?], percent: Int) -> F64? {
-  require not times.is_empty(), 1 <= percent <= 100
-
-  finished = times.filter_map(time => time).sorted_by(time => time)
-  finished.get((times.size * percent).ceil_div(100) - 1)
-}

@@ -9,6 +9,7 @@ import ./experiment { Experiment, Results }
 import ./group { Group, written_total }
 import ./group_file
 import ./options { Curve, Options, Selection, with_limit }
+import ./planning
 import ./plot
 import ./rounding
 import ./shape { Shape }
@@ -134,7 +135,7 @@ fn run_experiments(
 
   setup = options.setup(request.trials)
   supplied = files.map(file => ("{file.text()}", read_group(file)))
-  planned = comparison.plan(request, supplied, options.growth_time())
+  planned = planning.plan(request, supplied, options.growth_time())
   moments: List<F64> = if output is :curve(how) { how.moments(setup.time_limit) } else { [] }
   match output {
     :comparison_table => {}

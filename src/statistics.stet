@@ -1,5 +1,6 @@
-// Means and standard errors, to four decimals. They're worked out in whole numbers, because a
-// float would lose the last digits of a large vote, and with them any small spread.
+// Percentiles, means and standard errors. The last two have four decimals, and are worked out in
+// whole numbers, because a float would lose the last digits of a large vote, and with them any
+// small spread.
 import big { Integer }
 
 const units_in_one = 10_000
@@ -60,4 +61,13 @@ pub fn standard_error(values: [i128]) -> Rounded? {
 fn square(value: i128) -> Integer {
   wide = Integer.from_i128(value)
   wide.mul(wide)
+}
+
+// Returns the time by which `percent` of the trials were done, or none if too few ever were.
+// Unfinished trials count as the slowest, since leaving them out would flatter a slow graph.
+pub fn percentile(times: [F64?], percent: Int) -> F64? {
+  require not times.is_empty(), 1 <= percent <= 100
+
+  finished = times.filter_map(time => time).sorted_by(time => time)
+  finished.get((times.size * percent).ceil_div(100) - 1)
 }

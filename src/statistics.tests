@@ -47,3 +47,16 @@ test "a standard error agrees with its formula, and huge values don't swamp it" 
   expect (F64(Int(error.units)) / 1e4 - expected).abs() <= 0.00005 + 1e-9
   expect standard_error(values.map(value => huge + value)) == error
 }
+
+test "a percentile counts unfinished trials as the slowest" {
+  times: List<F64?> = [3.0, none, 1.0, 2.0, none]
+  expect percentile(times, 10) == 1.0
+  expect percentile(times, 50) == 3.0
+  expect percentile(times, 90) is none
+}
+
+test "a percentile goes by nearest rank" {
+  times: List<F64?> = [7.0, 2.0, 9.0, 4.0, 1.0, 10.0, 3.0, 6.0, 8.0, 5.0]
+  expect [1, 10, 11, 50, 51, 90, 100].map(percent => percentile(times, percent))
+    == [1.0, 1.0, 2.0, 5.0, 6.0, 9.0, 10.0]
+}

@@ -1,17 +1,12 @@
 // Tells how one trial went, a line at a time.
-import ./census { Verdict }
 import ./group { Group }
 import ./narration
 import ./trial { Trial }
 import ./vote { Stance }
+import ./wording { announcement, signed, true_announcement }
 
 // How many nodes a row of the timeline draws.
 const strip_width = 64
-
-// The only result that may be announced for a total.
-pub spec fn true_announcement(total: Int) -> [u8] {
-  if total > 0 { "plus wins" } else if total < 0 { "minus wins" } else { "an exact tie" }
-}
 
 // Whether a line announces the true result, or with no certificate, says that there is none.
 pub spec fn is_true_certificate(line: [u8], total: Int, is_certified: Bool) -> Bool {
@@ -48,10 +43,6 @@ pub fn tell(edit trial: Trial, group: Group, limit: F64, is_traced: Bool, print:
   print("")
   for line in summary(trial) { print(line) }
   print(certificate(trial))
-}
-
-pub fn signed(number: i128) -> Text {
-  if number > 0 { "+{number}" } else { "{number}" }
 }
 
 // Rows are printed as they come, so the columns are as wide as any later row could need.
@@ -108,10 +99,4 @@ fn certificate(trial: Trial) -> Text {
 
 fn milestone(time: F64?) -> Text {
   if time is some(at) { "at {at.to_fixed(1)}" } else { "not yet" }
-}
-
-pub table announcement(verdict: Verdict) -> Str {
-  :win(:plus)  => "plus wins"
-  :win(:minus) => "minus wins"
-  :tie         => "an exact tie"
 }
