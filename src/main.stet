@@ -28,11 +28,11 @@ claim before Experiment.run(setup: chosen, moments: times) {
 
 // No run or experiment starts with a delay that would pile up too many messages before it stops.
 claim before story.tell(trial: told, limit: stop) {
-  is_within_limit(told.simulation.group.members.size, min(told.simulation.conditions.delay, stop))
+  is_within_limit(told.simulation.group.members.size, told.simulation.conditions.delay, stop)
 }
 
 claim before Experiment.run(started, chosen, times) {
-  is_within_limit(started.group.members.size, min(chosen.conditions.delay, chosen.time_limit))
+  is_within_limit(started.group.members.size, chosen.conditions.delay, chosen.time_limit)
     and if times.last() is some(stop) { stop == chosen.time_limit }
 }
 
@@ -71,7 +71,7 @@ fn run(options: Options, file: cli.FileOrDash, is_traced: Bool) -> u8 {
   claim before Trial.new(voters, _, _) { read_group(file) returned voters }
 
   group = read_group(file)
-  backlog.check(name_of(file), group.members.size, options.growth_time())
+  backlog.check(name_of(file), group.members.size, options.delay, options.time_limit())
   rounding.check(name_of(file), group)
   var trial = Trial(group, options.conditions(), options.seed)
   story.tell(edit trial, group, options.time_limit(), is_traced, line => {
@@ -135,7 +135,7 @@ fn run_experiments(
 
   setup = options.setup(request.trials)
   supplied = files.map(file => ("{file.text()}", read_group(file)))
-  planned = planning.plan(request, supplied, options.growth_time())
+  planned = planning.plan(request, supplied, setup)
   moments: List<F64> = if output is :curve(how) { how.moments(setup.time_limit) } else { [] }
   match output {
     :comparison_table => {}

@@ -296,7 +296,7 @@ test "a random graph is drawn from --seed" with scenarios {
   seed = each(1, 2)
   request = Selection { graph: [:random], nodes: [12], margin: [2], trials: 1 }
   setup = Setup { conditions: defaults, time_limit: 1e9, trials: 1, seed }
-  series = planning.plan(request, [], 1.0)[0]
+  series = planning.plan(request, [], setup)[0]
   group = series.build_group(seed)
   expect group != series.build_group(seed + 1)
   with_tool(() => {

@@ -130,6 +130,3 @@ pub fn Options.setup(self, trials: TrialCount) -> Setup {
 pub fn Options.time_limit(self) -> F64 {
   if @max_time is some(limit) { limit } else { F64.infinity() }
 }
-
-// For how long a trial's messages can go on piling up.
-pub fn Options.growth_time(self) -> F64 { min(@delay, @time_limit()) }

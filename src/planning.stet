@@ -1,7 +1,7 @@
 // Chooses the experiments that `compare` and `curve` run.
 import random
 import ./backlog { is_within_limit }
-import ./experiment { does_margin_fit }
+import ./experiment { Setup, does_margin_fit }
 import ./group { Group, is_result_as_written }
 import ./options { Selection }
 import ./refusal { Refusal }
@@ -27,12 +27,14 @@ pub type Series { pub readonly label: Text, graph: Graph, pub readonly margins: 
   claim every margin in @margins { does_margin_fit(margin, @graph.size()) }
   claim if @graph is :own(group) and @margins.has(none) { is_result_as_written(group) }
 
-fn Series.new(label: Str, graph: Graph, margins: [Int], growth_time: F64) -> Series {
+fn Series.new(label: Str, graph: Graph, margins: [Int], setup: Setup) -> Series {
   proved require if graph is :standard(:complete, nodes) { nodes <= 4000 }
-  claim if succeeds { is_within_limit(result.graph.size(), growth_time) }
+  claim if succeeds {
+    is_within_limit(result.graph.size(), setup.conditions.delay, setup.time_limit)
+  }
 
   size = graph.size()
-  backlog.check(label, size, growth_time)
+  backlog.check(label, size, setup.conditions.delay, setup.time_limit)
   if margins.first_where(margin => not (-size <= margin <= size)) is some(margin) {
     fail Refusal {
       reason: "{label}: {size.with_noun("node", "nodes")} can't have a margin of {margin}",
@@ -64,14 +66,16 @@ pub fn Series.build_group(self, seed: Int) -> Group {
 
 // Lists the user's own groups, and then the standard graphs. It fails if any graph would pile up
 // too many messages, if any margin is impossible, or if rounding would change a result.
-pub fn plan(request: Selection, supplied: [(Text, Group)], growth_time: F64) -> List<Series> {
+pub fn plan(request: Selection, supplied: [(Text, Group)], setup: Setup) -> List<Series> {
   claim if succeeds {
-    every each in result { is_within_limit(each.graph.size(), growth_time) }
+    every each in result {
+      is_within_limit(each.graph.size(), setup.conditions.delay, setup.time_limit)
+    }
   }
 
   var planned = List<Series>()
   for (label, group) in supplied {
-    planned.push(Series(label, :own(group), request.margin, growth_time))
+    planned.push(Series(label, :own(group), request.margin, setup))
   }
 
   wants_every_shape =
@@ -86,7 +90,7 @@ pub fn plan(request: Selection, supplied: [(Text, Group)], growth_time: F64) -> 
         request.margin
       }
 
-      planned.push(Series(shape.name, :standard(shape, size), margins, growth_time))
+      planned.push(Series(shape.name, :standard(shape, size), margins, setup))
     }
   }
 

@@ -1,10 +1,11 @@
 import ./experiment { Experiment }
-import ./samples { line_of }
+import ./samples { line_of, stormy }
 
 const no_options = Selection { graph: [], nodes: [], margin: [] }
+const any_setup = Setup { conditions: stormy, time_limit: 1.0, trials: 1, seed: 1 }
 
 fn planned(request: Selection, supplied: [(Text, Group)] = []) -> List<Text> {
-  plan(request, supplied, 1.0).flat_map(series => series.margins.map(margin => {
+  plan(request, supplied, any_setup).flat_map(series => series.margins.map(margin => {
     group = series.build_group(1)
     experiment = Experiment(series.label, group, margin)
     "{experiment.label} {experiment.group.members.size} {experiment.total()}"
@@ -36,6 +37,6 @@ test "a margin can't be larger than the group" {
   expect plan(
     Selection { ..request, margin: [1, each(4, -4, Int.min_value())] },
     supplied,
-    1.0,
+    any_setup,
   ) fails Refusal { .. }
 }
