@@ -1,7 +1,7 @@
 // A contact graph with a vote on each node.
 import graph
 import ./message { NodeId }
-import ./reading { Reading, units_in_one }
+import ./reading { Reading, units_per_vote }
 import ./refusal { Refusal }
 
 pub data Member { name: Text, contacts: List<NodeId> = [] }
@@ -68,7 +68,7 @@ pub fn Group.total(self) -> i128 {
 
 // The sum of the votes before they were rounded, in units.
 pub spec fn written_total(group: Group) -> Int {
-  group.total() * units_in_one + group.readings.sum(reading => reading.rounded_off)
+  group.total() * units_per_vote + group.readings.sum(reading => reading.rounded_off)
 }
 
 pub spec fn is_result_as_written(group: Group) -> Bool {

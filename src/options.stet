@@ -2,7 +2,7 @@
 import cli
 import ./experiment { Setup }
 import ./moments
-import ./shape { NodeCount, Shape, max_nodes }
+import ./shape { NodeCount, Shape, max_complete_nodes, max_nodes }
 import ./simulation { Chance, Conditions, Span }
 
 pub type Command =
@@ -55,10 +55,10 @@ pub data Selection {
   where does_complete_fit(graph, nodes),
     "the complete graph has at most 4000 nodes. Use --graph to choose others"
 
-// Its links grow as the square of its size. With --nodes and no --graph, every shape is used.
+// With --nodes and no --graph, every shape is used.
 fn does_complete_fit(shapes: [Shape], sizes: [NodeCount]) -> Bool {
   is_wanted = shapes.is_empty() or shapes.has(:complete)
-  not is_wanted or sizes.all(size => size <= 4000)
+  not is_wanted or sizes.all(size => size <= max_complete_nodes)
 }
 
 const max_trials = 1_000_000

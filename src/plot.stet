@@ -72,7 +72,7 @@ fn mean_cells(results: Results, at: Size) -> List<Text> {
     any minus: Rounded {
       result[9] == plus.text()
         and result[10] == minus.text()
-        and plus.units - minus.units == results.margin * 10_000
+        and plus.ten_thousandths - minus.ten_thousandths == results.margin * 10_000
     }
   }
 

@@ -2,7 +2,9 @@
 // because a float would lose the last digits.
 
 pub const max_decimals = 18
-pub const units_in_one = 1_000_000_000_000_000_000
+
+// A unit is a 1 in the last of those decimals.
+pub const units_per_vote = 1_000_000_000_000_000_000
 
 // The written number is `vote` plus `rounded_off` units.
 pub data Reading { vote: Int, rounded_off: Int = 0 }
@@ -31,13 +33,13 @@ pub fn Reading.parse(text: Str) -> Reading {
   fraction = digits * 10.pow(max_decimals - decimals.size)
 
   // `whole` has no sign in -0.5.
-  units = i128(whole) * units_in_one + if text.starts_with("-") { -fraction } else { fraction }
+  units = i128(whole) * units_per_vote + if text.starts_with("-") { -fraction } else { fraction }
   round(units) else fail InvalidReading.too_large_rounded
 }
 
 // The reading of `factor` times the written number, or none if that doesn't fit in 64 bits.
 pub fn Reading.times(self, factor: Int) -> Reading? {
-  units = i128(@vote) * units_in_one + @rounded_off
+  units = i128(@vote) * units_per_vote + @rounded_off
   round(try units.checked_mul(factor))
 }
 
@@ -53,8 +55,8 @@ fn round(units: i128) -> Reading? {
       and (2 * near.rounded_off != -one or units > 0)
   }
 
-  vote = try Int.of(units.div_round(units_in_one, :half_up) else never)
-  Reading { vote, rounded_off: Int(units - i128(vote) * units_in_one) }
+  vote = try Int.of(units.div_round(units_per_vote, :half_up) else never)
+  Reading { vote, rounded_off: Int(units - i128(vote) * units_per_vote) }
 }
 
 pub proof fn rounding_treats_signs_alike(units: i128, opposite: i128) {

@@ -90,6 +90,6 @@ test "the first decimal decides the rounding, and no digit is lost" (
 
   reading = Reading.parse(text)
   expect reading.vote == vote
-  expect vote * units_in_one + reading.rounded_off
+  expect vote * units_per_vote + reading.rounded_off
     == i128.parse("{prefix}{whole}{decimals.pad_end(18, '0')}")
 }

@@ -1,6 +1,6 @@
 // Refuses a group whose result would be changed by rounding its votes, and says how to mend it.
 import ./group { Group, is_result_as_written }
-import ./reading { max_decimals, units_in_one }
+import ./reading { max_decimals, units_per_vote }
 import ./refusal { Refusal }
 
 // Rounding each vote can change the result: 0.4, 0.4, 0.4 and -0.6 add up to 0.6, but round to -1.
@@ -48,6 +48,6 @@ fn smallest_safe_factor(group: Group) -> Int? {
 // The written total may have too many units for an i128, so its whole part is kept apart.
 fn written_sign(group: Group) -> i128 {
   rounded_off = group.readings.sum(reading => i128(reading.rounded_off))
-  whole = group.total() + rounded_off.floor_div(units_in_one)
-  if whole != 0 { whole.sign() } else { rounded_off.floor_mod(units_in_one).sign() }
+  whole = group.total() + rounded_off.floor_div(units_per_vote)
+  if whole != 0 { whole.sign() } else { rounded_off.floor_mod(units_per_vote).sign() }
 }

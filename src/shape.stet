@@ -7,6 +7,7 @@ import ./reading { Reading }
 pub type Shape = complete | random | grid | star | ring | line
 
 pub const max_nodes = 1_000_000
+pub const max_complete_nodes = 4000  // Its links grow as the square of its size.
 pub type NodeCount = Int where 1 <= it <= max_nodes
 
 // Returns a group in which everyone abstains. Only a random graph uses `rng`.

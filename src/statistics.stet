@@ -3,20 +3,20 @@
 // small spread.
 import big { Integer }
 
-const units_in_one = 10_000
+const scale = 10_000  // for four decimals
 
-// A number with four decimals, as a count of ten-thousandths.
-pub data Rounded { units: i128 } where units >= 0
+// A number with four decimals.
+pub data Rounded { ten_thousandths: i128 } where ten_thousandths >= 0
 
 pub Rounded is Shown {
   fn text(self) -> Text {
-    "{@units / units_in_one}.{Int(@units % units_in_one).zero_pad(4)}"
+    "{@ten_thousandths / scale}.{Int(@ten_thousandths % scale).zero_pad(4)}"
   }
 }
 
 // Whether `rounded` is the nearest number to total / count, or the larger if two are as near.
 pub spec fn is_mean(rounded: Rounded, total: Int, count: Int) -> Bool {
-  -count < 2 * (rounded.units * count - total * 10_000) <= count
+  -count < 2 * (rounded.ten_thousandths * count - total * 10_000) <= count
 }
 
 pub proof fn gaps_add_up(a: [i128], b: [i128], gap: Int) {
@@ -29,7 +29,7 @@ pub proof fn gaps_add_up(a: [i128], b: [i128], gap: Int) {
 // Rounding two means keeps a whole difference between them.
 pub proof fn rounding_keeps_gap(a: Rounded, b: Rounded, total: Int, count: Int, gap: Int) {
   require count > 0, is_mean(a, total + gap * count, count), is_mean(b, total, count)
-  claim a.units - b.units == gap * 10_000
+  claim a.ten_thousandths - b.ten_thousandths == gap * 10_000
 }
 
 // Halves round up.
@@ -37,7 +37,7 @@ pub fn mean(values: [i128]) -> Rounded {
   require not values.is_empty(), values.sum() >= 0
   claim is_mean(result, values.sum(), values.size)
 
-  Rounded { units: (values.sum() * units_in_one).div_round(values.size, :half_up) else never }
+  Rounded { ten_thousandths: (values.sum() * scale).div_round(values.size, :half_up) else never }
 }
 
 // The sample standard deviation over the square root of n, or none for one value. Halves round up.
@@ -51,11 +51,11 @@ pub fn standard_error(values: [i128]) -> Rounded? {
   // The error's square is spread / (n² (n - 1)). Rounding it takes the whole part of twice the
   // error.
   spread = squares.mul_int(n).sub(square(values.sum()))
-  scaled = spread.mul_int(4 * units_in_one * units_in_one)
+  scaled = spread.mul_int(4 * scale * scale)
   division = scaled.div_rem_floor(square(n).mul_int(n - 1)) else panic("n is at least 2")
   twice = division.quotient.magnitude.sqrt().to_integer().to_i128()
     else panic("the error is no larger than the values")
-  Rounded { units: (twice + 1) / 2 }
+  Rounded { ten_thousandths: (twice + 1) / 2 }
 }
 
 fn square(value: i128) -> Integer {

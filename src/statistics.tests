@@ -44,7 +44,7 @@ test "a standard error agrees with its formula, and huge values don't swamp it" 
   average = values.sum(value => F64(value)) / n
   expected = (values.sum(value => (F64(value) - average).powi(2)) / (n - 1.0)).sqrt() / n.sqrt()
   error = standard_error(values.map(value => i128(value))) else panic("there are two values")
-  expect (F64(Int(error.units)) / 1e4 - expected).abs() <= 0.00005 + 1e-9
+  expect (F64(Int(error.ten_thousandths)) / 1e4 - expected).abs() <= 0.00005 + 1e-9
   expect standard_error(values.map(value => huge + value)) == error
 }
 
