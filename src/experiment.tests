@@ -1,7 +1,7 @@
 import sim
 import ./census { Verdict }
 import ./reading { Reading }
-import ./samples { line_of, stormy }
+import ./samples { calm, line_of, stormy }
 import ./shape { Shape }
 
 fn group_of(shape: Shape, size: Int) -> Group {
@@ -37,7 +37,7 @@ test "every shape finds a margin of one, and a tie, through faults" {
 test "on a perfect network, a tie on a complete graph takes as long as theory says" {
   group = group_of(:complete, 10)
   setup = Setup {
-    conditions: Conditions { delay: 1e-6 },
+    conditions: Conditions { ..calm, delay: 1e-6 },
     time_limit: 100_000.0,
     trials: 2000,
     seed: 1,

@@ -74,7 +74,7 @@ fn run(options: Options, file: cli.FileOrDash, is_traced: Bool) -> u8 {
   backlog.check(name_of(file), group.members.size, options.delay, options.time_limit())
   rounding.check(name_of(file), group)
   var trial = Trial(group, options.conditions(), options.seed)
-  story.tell(edit trial, group, options.time_limit(), is_traced, line => {
+  story.tell(edit trial, options.time_limit(), is_traced, line => {
     // The next row may be hours away. A trace needs no flush, since it keeps filling the buffer.
     if is_traced { Console.print(line) } else { print_now(line) }
   })

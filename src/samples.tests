@@ -3,6 +3,15 @@ import ./group { Group }
 import ./reading { Reading }
 import ./simulation { Conditions }
 
+// Its messages take a little time, but nothing goes wrong.
+pub const calm = Conditions {
+  loss: 0.0,
+  duplication: 0.0,
+  delay: 0.05,
+  crash_rate: 0.0,
+  downtime: 2.0,
+}
+
 pub const stormy = Conditions {
   loss: 0.3,
   duplication: 0.3,

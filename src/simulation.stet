@@ -11,11 +11,11 @@ pub type Chance = F64 where 0.0 <= it < 1.0, "has to be at least 0 and less than
 pub type Span = F64 where 1e-100 <= it <= 1e100, "has to be positive, from 1e-100 to 1e100"
 
 pub data Conditions {
-  loss: Chance = 0.0,         // of each copy of a message
-  duplication: Chance = 0.0,  // of each message
-  delay: Span = 0.05,         // a message's mean time on the wire
-  crash_rate: Chance = 0.0,   // for each node in a unit of time, while it's up
-  downtime: Span = 5.0,       // the mean time until a crashed node is back
+  loss: Chance,         // of each copy of a message
+  duplication: Chance,  // of each message
+  delay: Span,          // a message's mean time on the wire
+  crash_rate: Chance,   // for each node in a unit of time, while it's up
+  downtime: Span,       // the mean time until a crashed node is back
 }
 
 pub table CrashPoint | phrase: Str {

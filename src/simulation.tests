@@ -1,7 +1,7 @@
 import ./census { Verdict }
 import ./message { Answer, Offer, Receipt }
 import ./reading { Reading }
-import ./samples { line_of, stormy }
+import ./samples { calm, line_of, stormy }
 import ./vote { Vote }
 
 // No test's run should come near this time.
@@ -61,7 +61,7 @@ test "every kind of fault happens, and every message is accounted for" {
 
 test "nodes wake, and messages are lost and repeated, at the given rates" {
   group = line_of(List.filled(50, 1) + List.filled(50, -1))
-  var simulation = Simulation(group, Conditions { loss: 0.25, duplication: 0.1 }, 1)
+  var simulation = Simulation(group, Conditions { ..calm, loss: 0.25, duplication: 0.1 }, 1)
   history = simulation.history(100.0)
   expect 9700 < history.count(event => event is :sent(:offer(_))) < 10_300
   expect 900 < history.count(event => event is :duplicated(:offer(_))) < 1100
@@ -111,7 +111,7 @@ fn expect_exponential(waits: [F64], mean: F64) {
 test "a message's travel time is exponential, with the given mean" {
   delay = each(1e-6, 0.002, 0.02)
   group = standoff(200)
-  var simulation = Simulation(group, Conditions { delay }, 1)
+  var simulation = Simulation(group, Conditions { ..calm, delay }, 1)
   var on_wire = List<(F64, Message)>(), waits = List<F64>()
   for (time, event) in simulation.timed_history(20.0) {
     match event {
@@ -130,7 +130,7 @@ test "a message's travel time is exponential, with the given mean" {
 test "a node's downtime is exponential, with the given mean" {
   downtime = each(0.25, 2.0)
   group = standoff(40)
-  var simulation = Simulation(group, Conditions { crash_rate: 0.5, downtime }, 1)
+  var simulation = Simulation(group, Conditions { ..calm, crash_rate: 0.5, downtime }, 1)
   var crashed_at = [0.0; 40], waits = List<F64>()
   for (time, event) in simulation.timed_history(200.0) {
     if event is :crashed(id, _) { crashed_at[id] = time }
@@ -145,7 +145,8 @@ test "a node's downtime is exponential, with the given mean" {
 test "each node crashes at the given rate, and as often at one point as at another" {
   (size, crash_rate) = each((10, 0.5), (10, 0.1), (40, 0.1))
   group = standoff(size)
-  var simulation = Simulation(group, Conditions { loss: 0.999, crash_rate, downtime: 1.0 }, 1)
+  var simulation =
+    Simulation(group, Conditions { ..calm, loss: 0.999, crash_rate, downtime: 1.0 }, 1)
   history = simulation.timed_history(600.0).map(((_, event)) => event)
   per_node = 600.0 / (1.0 / crash_rate + 1.0 + 1.0)
   for id in 0..size {
@@ -160,7 +161,7 @@ test "each node crashes at the given rate, and as often at one point as at anoth
 
 test "the collector wakes as often as a node" {
   group = standoff(10)
-  var simulation = Simulation(group, Conditions { loss: 0.999 }, 1), wakes = 0
+  var simulation = Simulation(group, Conditions { ..calm, loss: 0.999 }, 1), wakes = 0
   while simulation.step(1000.0) {
     if simulation.events.any(event => event is :sent(:poll(_))) { wakes += 1 }
   }
@@ -170,7 +171,7 @@ test "the collector wakes as often as a node" {
 
 // Node 0 has offered its 10 to node 1, which holds -4 and will crash as it handles the offer.
 fn about_to_crash(pair: Group, point: CrashPoint) -> Simulation {
-  var simulation = Simulation(pair, Conditions {}, 1)
+  var simulation = Simulation(pair, calm, 1)
   simulation.network.wake(0, 1)
   simulation.health[1] = :failing(point)
   simulation
@@ -216,7 +217,7 @@ test "a crash can strike at the same three points as a node wakes" {
     (CrashPoint.after_sending, 1, 1),
   )
   pair = line_of([10, -4])
-  var simulation = Simulation(pair, Conditions {}, 1)
+  var simulation = Simulation(pair, calm, 1)
   simulation.health = [:failing(point), :failing(point)]
   simulation.wake_node()
   expect simulation.network.nodes.count(node => node.waiting_for is not none) == saved
@@ -242,7 +243,7 @@ test "any message on the wire is as likely to arrive next as any other" {
   group = standoff(4)
   var firsts = [0; 4]
   for seed in 0..1000 {
-    var simulation = Simulation(group, Conditions {}, seed)
+    var simulation = Simulation(group, calm, seed)
     simulation.network.wake_collector()
     simulation.deliver_message()
     if simulation.events[0] is :delivered(:poll(poll)) { firsts[poll.to] += 1 }
@@ -285,7 +286,7 @@ fn kind_of(sent: Message) -> Kind {
 test "the collector's messages are lost and repeated as often as the nodes'" {
   kind = each(Kind.all)
   group = standoff(100)
-  var simulation = Simulation(group, Conditions { loss: 0.25, duplication: 0.1 }, 1)
+  var simulation = Simulation(group, Conditions { ..calm, loss: 0.25, duplication: 0.1 }, 1)
   history = simulation.history(100.0)
   sent = history.count(event => event is :sent(each) and kind_of(each) == kind)
   repeated = history.count(event => event is :duplicated(each) and kind_of(each) == kind)
@@ -301,7 +302,7 @@ test "a node picks each of its contacts equally often" {
   )
   var picks = [0; 21]
   for seed in 0..2000 {
-    var simulation = Simulation(star, Conditions {}, seed)
+    var simulation = Simulation(star, calm, seed)
     while simulation.network.nodes[0].waiting_for is none { simulation.wake_node() }
     if simulation.network.nodes[0].waiting_for is some(partner) { picks[partner] += 1 }
   }

@@ -19,7 +19,8 @@ pub spec fn is_true_certificate(line: [u8], total: Int, is_certified: Bool) -> B
 
 // Runs the trial to its end. The time doubles from row to row, since the last votes are the
 // slowest.
-pub fn tell(edit trial: Trial, group: Group, limit: F64, is_traced: Bool, print: fn(Str)) {
+pub fn tell(edit trial: Trial, limit: F64, is_traced: Bool, print: fn(Str)) {
+  group = trial.simulation.group
   size = "{group.members.size.with_noun("node", "nodes")}, {group.link_count().with_noun("link", "links")}"
   print("{size}, total {signed(group.total())}")
   print("+ and - hold weight, p and m only lean plus or minus, . is undecided")

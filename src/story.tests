@@ -2,9 +2,9 @@ import ./network { Network }
 import ./samples { line_of, stormy }
 import ./simulation { Simulation }
 
-fn told(edit trial: Trial, group: Group, limit: F64) -> List<Text> {
+fn told(edit trial: Trial, limit: F64) -> List<Text> {
   var lines = List<Text>()
-  tell(edit trial, group, limit, false, line => lines.push(line))
+  tell(edit trial, limit, false, line => lines.push(line))
   lines
 }
 
@@ -12,7 +12,7 @@ test "each line of the summary has its own measurement" {
   (last, words) = each((-8, "plus wins"), (-10, "minus wins"))
   group = line_of([9, 0, 0, 0, 0, last])
   var trial = Trial(group, stormy, 1)
-  lines = told(edit trial, group, F64.infinity())
+  lines = told(edit trial, F64.infinity())
   outcome = trial.outcome
   times = [outcome.canceled_at, outcome.settled_at, outcome.certified_at].filter_map(
     time => time?.to_fixed(1)
@@ -30,7 +30,7 @@ test "each line of the summary has its own measurement" {
 test "a run that stops between two milestones shows just the first" {
   group = line_of([1, 0, 0, 0, 0, 0])
   var trial = Trial(group, stormy, 1)
-  expect told(edit trial, group, 0.5).last_items(3)
+  expect told(edit trial, 0.5).last_items(3)
     == ["canceled:  at 0.0", "settled:   not yet", "certified: nothing by 0.5"]
 }
 
@@ -54,7 +54,7 @@ test "each row of the timeline shows the nodes as they were, at times that doubl
   seed = each(0..5)
   group = line_of([9, -1, 0, 1, -8])  // The total is 1.
   var trial = Trial(group, stormy, seed), replay = Simulation(group, stormy, seed), time = 0.0
-  lines = told(edit trial, group, F64.infinity())
+  lines = told(edit trial, F64.infinity())
   for row in lines[4..lines.size - 6] {
     while replay.step(time) {}
     cells = row.words().list()
@@ -70,7 +70,7 @@ test "each row of the timeline shows the nodes as they were, at times that doubl
 test "a large group's rows count every node, and draw the first 64" {
   group = line_of(List.filled(63, 1) + [0] + List.filled(36, -1))
   var trial = Trial(group, stormy, 1)
-  expect told(edit trial, group, 0.5)[3..5] == [
+  expect told(edit trial, 0.5)[3..5] == [
     "     time    +    p    .    m    -        held  in transit  first 64 nodes",
     "      0.0   63    0    1    0   36         +27           0  {"+".repeat(63)}.",
   ]
@@ -79,7 +79,7 @@ test "a large group's rows count every node, and draw the first 64" {
 test "a trace tells every event in order, at its time" {
   group = line_of([9, -1, -7])
   var trial = Trial(group, stormy, 1), traced = List<Text>()
-  tell(edit trial, group, F64.infinity(), true, line => {
+  tell(edit trial, F64.infinity(), true, line => {
     if line.contains(" -> ") or line.contains("crashed") or line.contains("restarted") {
       traced.push(line.trim_start())
     }
