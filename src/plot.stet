@@ -79,7 +79,7 @@ fn mean_cells(results: Results, at: Size) -> List<Text> {
   // No mean leaves out a trial.
   claim before mean(values) { values.size == results.trials.size }
 
-  snapshots = results.trials.map(trial => trial.snapshots[at])
+  snapshots: List<read Snapshot> = results.trials.map(trial => trial.snapshots[at])
   plus_weights = snapshots.map(snapshot => snapshot.plus_weight)
   minus_weights = snapshots.map(snapshot => snapshot.minus_weight)
   (plus_mean, minus_mean) = (mean(plus_weights), mean(minus_weights))
@@ -109,6 +109,6 @@ fn mean_cells(results: Results, at: Size) -> List<Text> {
   ]
 }
 
-fn mean_count(snapshots: [Snapshot], stance: Stance) -> Text {
+fn mean_count(snapshots: [read Snapshot], stance: Stance) -> Text {
   mean(snapshots.map(snapshot => i128(snapshot.census.count(stance)))).text()
 }

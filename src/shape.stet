@@ -52,8 +52,11 @@ pub fn votes_with_margin(size: Size, margin: Int) -> List<Int> {
   claim result.size == size and result.sum() == margin
 
   spare = size - margin.abs()
-  List.filled(margin.abs(), margin.sign())
-    + List.filled(spare / 2, 1)
-    + List.filled(spare / 2, -1)
-    + List.filled(spare % 2, 0)
+  var votes = List<Int>()
+  votes.reserve(size)
+  votes.grow_by(margin.abs(), margin.sign())
+  votes.grow_by(spare / 2, 1)
+  votes.grow_by(spare / 2, -1)
+  votes.grow_by(spare % 2, 0)
+  votes
 }
