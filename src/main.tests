@@ -21,13 +21,39 @@ const chain = """
   link d e
   """
 
+const two_labs: [u8] = embed "../examples/two-labs.txt"
+
 fn with_tool(scene: fn()) {
-  scenarios.run(main, autostart: false, files: [("pair", pair), ("chain", chain)], scene)
+  scenarios.run(
+    main,
+    autostart: false,
+    files: [("pair", pair), ("chain", chain), ("examples/two-labs.txt", two_labs)],
+    scene,
+  )
 }
 
-fn refused(reason: Str) -> CommandResult {
-  CommandResult { exit_code: 2, stderr: "majority: {reason}\n" }
+const readme: [u8] = embed "../README.md"
+
+// Expects the command to exit with 2 and print nothing but a message, and returns what that says.
+fn refusal_of(command: Str, input: Str = "") -> Text {
+  answer = run_command(command, input: input)
+  reason = answer.stderr.trim_prefix("majority: ").trim_suffix("\n")
+  expect answer == CommandResult { exit_code: 2, stderr: "majority: {reason}\n" }
+  reason
 }
+
+fn printed_csv(header: Str, lines: [Str], exit_code: u8 = 0) -> CommandResult {
+  CommandResult { exit_code, stdout: "{header}\n{lines.join("\n")}\n" }
+}
+
+// The lines of a command's CSV below the header, as cells.
+fn cells_of(command: Str) -> List<List<Text>> {
+  lines = run_command(command).stdout.lines().map(line => "{line}")
+  expect lines.size > 1
+  lines[1..].map(line => line.split(',').map(cell => "{cell}"))
+}
+
+fn number_in(cell: Str) -> F64 { cell.to_float() else panic("the cell has a number") }
 
 test "run prints a timeline and a certificate, and repeats them for the same seed" with scenarios {
   with_tool(() => {
@@ -79,14 +105,13 @@ test "a run that's out of time announces nothing, and exits with 1" with scenari
 test "mistakes in the input and the options are explained" with scenarios {
   with_tool(() => {
     write_file("binary", [u8(255)])
-    expect run_command("run binary") == refused("binary: it isn't UTF-8 text")
-    expect run_command("run missing") == refused("missing: no such file or folder")
-    expect run_command("run -", input: "link a b")
-      == refused("standard input: line 1: a has no vote")
-    expect run_command("run pair --loss 1")
-      == refused("--loss: has to be at least 0 and less than 1 (see --help)")
-    expect run_command("run pair --delay 0")
-      == refused("--delay: has to be positive, from 1e-100 to 1e100 (see --help)")
+    expect refusal_of("run binary") == "binary: it isn't UTF-8 text"
+    expect refusal_of("run missing") == "missing: no such file or folder"
+    expect refusal_of("run -", input: "link a b") == "standard input: line 1: a has no vote"
+    expect refusal_of("run pair --loss 1")
+      == "--loss: has to be at least 0 and less than 1 (see --help)"
+    expect refusal_of("run pair --delay 0")
+      == "--delay: has to be positive, from 1e-100 to 1e100 (see --help)"
   })
 }
 
@@ -117,24 +142,19 @@ test "compare sets a file beside standard graphs, the same way each time" with s
 test "compare reports unfinished trials and impossible margins" with scenarios {
   with_tool(() => {
     expect run_command("compare --graph line --trials 2 --max-time 1").exit_code == 1
-    expect run_command("compare pair --margin 3")
-      == refused("pair: 2 nodes can't have a margin of 3")
-    expect run_command("compare --trials 0").exit_code == 2
+    expect refusal_of("compare pair --margin 3") == "pair: 2 nodes can't have a margin of 3"
+    expect refusal_of("compare --trials 0").contains("--trials")
   })
 }
 
 const csv_header =
   "graph,nodes,margin,seed,verdict,canceled,settled,certified,sent,duplicated,lost,crashes"
 
-fn listed(exit_code: u8, lines: [Str]) -> CommandResult {
-  CommandResult { exit_code, stdout: "{csv_header}\n{lines.join("\n")}\n" }
-}
-
 test "the CSV has one header, and then each experiment's trials in order" with scenarios {
   with_tool(() => {
     write_file("pair.txt", "vote a 3\nvote b -4\nlink a b\n")
     command = "compare pair.txt --graph ring --nodes 3 --margin 0 --margin -1 --trials 2 --csv"
-    expect run_command(command) == listed(0, [
+    expect run_command(command) == printed_csv(csv_header, [
       "pair.txt,2,0,197854906617799,an exact tie,0.1007,0.1007,2.1447,15,3,3,0",
       "pair.txt,2,0,146489885476662,an exact tie,0.9503,0.9503,2.7307,16,2,3,0",
       "pair.txt,2,-1,197854906617799,minus wins,0.0000,0.1007,2.1447,15,3,3,0",
@@ -150,22 +170,26 @@ test "the CSV has one header, and then each experiment's trials in order" with s
 test "the CSV goes on after an experiment runs out of time, and still exits with 1" with scenarios {
   with_tool(() => {
     command = "compare --graph line --nodes 40 --nodes 2 --margin 1 --trials 2 --max-time 30 --csv"
-    expect run_command(command) == listed(1, [
-      "line,40,1,197854906617799,none,,,,2854,132,398,14",
-      "line,40,1,146489885476662,none,,,,3066,166,337,6",
-      "line,2,1,197854906617799,plus wins,0.0000,0.1007,2.1447,15,3,3,0",
-      "line,2,1,146489885476662,plus wins,0.0000,0.9503,2.7307,16,2,3,0",
-    ])
+    expect run_command(command) == printed_csv(
+      csv_header,
+      [
+        "line,40,1,197854906617799,none,,,,2854,132,398,14",
+        "line,40,1,146489885476662,none,,,,3066,166,337,6",
+        "line,2,1,197854906617799,plus wins,0.0000,0.1007,2.1447,15,3,3,0",
+        "line,2,1,146489885476662,plus wins,0.0000,0.9503,2.7307,16,2,3,0",
+      ],
+      exit_code: 1,
+    )
   })
 }
 
 test "a mistake in a later experiment is refused before any CSV is printed" with scenarios {
   with_tool(() => {
-    expect run_command("compare --graph ring --nodes 4 --nodes 2 --margin 3 --csv")
-      == refused("ring: 2 nodes can't have a margin of 3")
-    expect run_command("compare chain pair --margin -3 --csv")
-      == refused("pair: 2 nodes can't have a margin of -3")
-    expect run_command("compare pair missing --csv") == refused("missing: no such file or folder")
+    expect refusal_of("compare --graph ring --nodes 4 --nodes 2 --margin 3 --csv")
+      == "ring: 2 nodes can't have a margin of 3"
+    expect refusal_of("compare chain pair --margin -3 --csv")
+      == "pair: 2 nodes can't have a margin of -3"
+    expect refusal_of("compare pair missing --csv") == "missing: no such file or folder"
   })
 }
 
@@ -184,23 +208,22 @@ test "a size beyond a limit is refused, with a message that gives the limit" wit
     ("--trials 99999999999999999999", "--trials 1000000"),
   )
   with_tool(() => {
-    answer = run_command("compare {request} {no_time} {each("", "--csv")}")
-    expect answer.exit_code == 2 and answer.stdout == ""
-    expect words.words().all(word => answer.stderr.words().has(word))
+    reason = refusal_of("compare {request} {no_time} {each("", "--csv")}")
+    expect words.words().all(word => reason.words().has(word))
   })
 }
 
 test "a size that's too large is refused before any file is read" with scenarios {
   with_tool(() => {
-    expect run_command("compare missing --nodes 4001").stderr.contains("at most 4000 nodes")
+    expect refusal_of("compare missing --nodes 4001").contains("at most 4000 nodes")
   })
 }
 
 test "an impossible margin is refused without first building a large graph" with scenarios {
   with_tool(() => {
     bytes = sim.bytes_allocated(() => {
-      expect run_command("compare --graph ring --nodes 1000000 --nodes 2 --margin 3")
-        == refused("ring: 2 nodes can't have a margin of 3")
+      expect refusal_of("compare --graph ring --nodes 1000000 --nodes 2 --margin 3")
+        == "ring: 2 nodes can't have a margin of 3"
     })
 
     expect bytes < 10_000_000
@@ -224,13 +247,14 @@ test "only the complete graph is limited to 4000 nodes" with scenarios {
   shape = each("random", "grid", "star", "ring", "line")
   with_tool(() => {
     command = "compare --graph {shape} --nodes 4001 --margin 1 --trials 1 {no_time} --csv"
-    expect run_command(command) == listed(1, ["{shape},4001,1,197854906617799,none,,,,0,0,0,0"])
+    expect run_command(command)
+      == printed_csv(csv_header, ["{shape},4001,1,197854906617799,none,,,,0,0,0,0"], exit_code: 1)
   })
 }
 
-fn expect_delay_refused(answer: CommandResult) {
-  expect answer.exit_code == 2 and answer.stdout == ""
-  expect "--delay --max-time 2000000".words().all(word => answer.stderr.words().has(word))
+fn expect_delay_refused(command: Str, input: Str) {
+  reason = refusal_of(command, input)
+  expect "--delay --max-time 2000000".words().all(word => reason.words().has(word))
 }
 
 test "a delay that would pile up too many messages is refused" with scenarios {
@@ -245,7 +269,7 @@ test "a delay that would pile up too many messages is refused" with scenarios {
     "compare --delay 55556",
   )
   with_tool(() => {
-    expect_delay_refused(run_command(command, input: file_of(["2", "-1", "1", "-1"])))
+    expect_delay_refused(command, file_of(["2", "-1", "1", "-1"]))
   })
 }
 
@@ -260,15 +284,13 @@ test "a delay has no limit if the trials stop early" with scenarios {
 test "a file's delay is refused before its rounding" with scenarios {
   command = each("run", "compare", "curve")
   with_tool(() => {
-    input = file_of(["0.4", "0.3"])
-    expect_delay_refused(run_command("{command} - --delay 1e9 --max-time 1e9", input: input))
+    expect_delay_refused("{command} - --delay 1e9 --max-time 1e9", file_of(["0.4", "0.3"]))
   })
 }
 
 test "run replays a file's trial from the seed in the CSV" with scenarios {
   with_tool(() => {
-    listing = run_command("compare pair --trials 2 --csv").stdout
-    cells = listing.lines()[2].split(',').list()
+    cells = cells_of("compare pair --trials 2 --csv")[1]
     replay = run_command("run pair --seed {cells[3]}").stdout
     expect replay.contains("messages:  {cells[8]} sent, {cells[9]} duplicated, {cells[10]} lost")
   })
@@ -278,14 +300,14 @@ test "compare stops each trial at --max-time, and exits with 1 if even one is cu
     with scenarios {
   with_tool(() => {
     command = "compare --graph ring --nodes 2 --nodes 6 --margin 2 --trials 9 --csv"
-    unlimited = run_command(command).stdout.lines()[1..].map(line => "{line}")
-    times = unlimited.filter_map(line => line.split(',').list()[7].to_float())
+    unlimited = cells_of(command)
+    times = unlimited.map(trial => number_in(trial[7]))
     [.., second_slowest, slowest] = times.sorted_by(time => time) else panic("there are 18 trials")
 
-    cut_off = run_command("{command} --max-time {(second_slowest + slowest) / 2.0}")
-    expect cut_off.exit_code == 1
-    for at, line in cut_off.stdout.lines()[1..] {
-      expect if times[at] == slowest { line.contains(",none,") } else { line == unlimited[at] }
+    cut_off = "{command} --max-time {(second_slowest + slowest) / 2.0}"
+    expect run_command(cut_off).exit_code == 1
+    for at, trial in cells_of(cut_off) {
+      expect if times[at] == slowest { trial[4] == "none" } else { trial == unlimited[at] }
     }
 
     expect run_command("{command} --max-time {slowest + 0.001}").exit_code == 0
@@ -351,8 +373,7 @@ test "run gives each option and its default to the network" with scenarios {
 test "compare gives each option and its default to the network" with scenarios {
   (option, conditions) = each_network_option()
   with_tool(() => {
-    listing = run_command("compare chain --trials 1 --csv {option}").stdout
-    cells = listing.lines()[1].split(',').list()
+    cells = cells_of("compare chain --trials 1 --csv {option}")[0]
     outcome = outcome_on_chain(conditions, cells[3].to_int() else panic("a seed is a number"))
     expect cells[8..].join(" ")
       == "{outcome.sent} {outcome.duplicated} {outcome.lost} {outcome.crashes}"
@@ -362,8 +383,7 @@ test "compare gives each option and its default to the network" with scenarios {
 test "compare's trials each have their own seed, which --seed changes" with scenarios {
   with_tool(() => {
     seeds = [1, 2].flat_map(seed => {
-      listing = run_command("compare pair --trials 3 --csv --seed {seed}").stdout
-      listing.lines()[1..].map(line => "{line.split(',').list()[3]}")
+      cells_of("compare pair --trials 3 --csv --seed {seed}").map(trial => trial[3])
     })
 
     expect Set.of(seeds).size == 6
@@ -374,32 +394,11 @@ const means_header = "graph,nodes,margin,time,plus,lean_plus,undecided,lean_minu
 
 const each_header = "graph,nodes,margin,seed,time,plus,lean_plus,undecided,lean_minus,minus,plus_weight,minus_weight,settled,certified"
 
-fn plotted(header: Str, lines: [Str]) -> CommandResult {
-  CommandResult { exit_code: 0, stdout: "{header}\n{lines.join("\n")}\n" }
-}
-
 test "curve prints the means at evenly spaced moments" with scenarios {
   with_tool(() => {
-    write_file(
-      "labs.txt",
-      """
-        vote ann 9
-        vote bo 4
-        vote cy -1
-        vote di -3
-        vote ed -3
-        vote flo -5
-        link ann bo
-        link bo cy
-        link cy ann
-        link cy di
-        link di ed
-        link ed flo
-        link flo di
-        """,
-    )
+    write_file("labs.txt", two_labs)
     command = "curve labs.txt --trials 3 --max-time 32 --steps 4"
-    expect run_command(command) == plotted(means_header, [
+    expect run_command(command) == printed_csv(means_header, [
       "labs.txt,6,1,0.0000,2.0000,0.0000,0.0000,0.0000,4.0000,13.0000,12.0000,0.0000,0,0",
       "labs.txt,6,1,8.0000,3.0000,0.0000,0.6667,0.0000,2.3333,7.6667,6.6667,0.8819,0,0",
       "labs.txt,6,1,16.0000,2.6667,0.0000,0.0000,1.3333,2.0000,3.3333,2.3333,0.3333,0,0",
@@ -413,7 +412,7 @@ test "curve --each prints every trial, and keeps a certified one as it stood" wi
   with_tool(() => {
     write_file("row.txt", "vote a -1\nvote b 5\nvote c 0\nvote d 0\nlink a b\nlink b c\nlink c d\n")
     command = "curve row.txt --trials 2 --from 2 --max-time 32 --steps 3 --each"
-    expect run_command(command) == plotted(each_header, [
+    expect run_command(command) == printed_csv(each_header, [
       "row.txt,4,4,197854906617799,2.0000,3,1,0,0,0,4,0,1,0",
       "row.txt,4,4,197854906617799,12.0000,3,1,0,0,0,4,0,1,1",
       "row.txt,4,4,197854906617799,22.0000,3,1,0,0,0,4,0,1,1",
@@ -429,7 +428,7 @@ test "curve --each prints every trial, and keeps a certified one as it stood" wi
 test "curve --log spaces the moments by a ratio, for each experiment in turn" with scenarios {
   with_tool(() => {
     command = "curve --graph ring --nodes 7 --margin 1 --margin -2 --trials 3 --max-time 100 --steps 4 --log --crash-rate 0 --loss 0.2"
-    expect run_command(command) == plotted(means_header, [
+    expect run_command(command) == printed_csv(means_header, [
       "ring,7,1,1.0000,3.0000,0.3333,1.6667,0.0000,2.0000,3.0000,2.0000,0.5774,0,0",
       "ring,7,1,3.1623,2.3333,0.3333,2.6667,0.3333,1.3333,2.3333,1.3333,0.3333,0,0",
       "ring,7,1,10.0000,1.3333,2.6667,2.3333,0.3333,0.3333,1.3333,0.3333,0.3333,0,0",
@@ -448,7 +447,7 @@ test "curve's early moments have an exponent" with scenarios {
   with_tool(() => {
     command =
       "curve --graph ring --nodes 6 --margin 1 --trials 3 --log --from 1e-6 --max-time 1 --steps 12"
-    expect run_command(command) == plotted(means_header, [
+    expect run_command(command) == printed_csv(means_header, [
       "ring,6,1,1.0000e-6,3.0000,0.0000,1.0000,0.0000,2.0000,3.0000,2.0000,0.0000,0,0",
       "ring,6,1,3.1623e-6,3.0000,0.0000,1.0000,0.0000,2.0000,3.0000,2.0000,0.0000,0,0",
       "ring,6,1,1.0000e-5,3.0000,0.0000,1.0000,0.0000,2.0000,3.0000,2.0000,0.0000,0,0",
@@ -473,7 +472,7 @@ test "curve is exact for the largest votes" with scenarios {
       "vote a 9223372036854775807\nvote b 9223372036854775807\nvote c -9223372036854775808\nlink a b\nlink b c\n",
     )
     command = "curve big.txt --trials 3 --max-time 1000 --steps 1"
-    expect run_command(command) == plotted(means_header, [
+    expect run_command(command) == printed_csv(means_header, [
       "big.txt,3,9223372036854775806,0.0000,2.0000,0.0000,0.0000,0.0000,1.0000,18446744073709551614.0000,9223372036854775808.0000,0.0000,0,0",
       "big.txt,3,9223372036854775806,1000.0000,3.0000,0.0000,0.0000,0.0000,0.0000,9223372036854775806.0000,0.0000,0.0000,3,3",
     ])
@@ -484,7 +483,7 @@ test "curve takes 20 steps by default, and one trial has no weight_error" with s
   with_tool(() => {
     write_file("tie.txt", "vote a 2\nvote b 0\nvote c -2\nlink a b\nlink b c\n")
     command = "curve tie.txt --trials 1 --max-time 10"
-    expect run_command(command) == plotted(means_header, [
+    expect run_command(command) == printed_csv(means_header, [
       "tie.txt,3,0,0.0000,1.0000,0.0000,1.0000,0.0000,1.0000,2.0000,2.0000,,0,0",
       "tie.txt,3,0,0.5000,1.0000,0.0000,0.0000,0.0000,2.0000,2.0000,2.0000,,0,0",
       "tie.txt,3,0,1.0000,1.0000,1.0000,0.0000,0.0000,1.0000,1.0000,1.0000,,0,0",
@@ -532,9 +531,8 @@ test "a mistake in a curve's moments is refused before any file is read, with it
     ("--max-time 5 --csv", "--csv"),
   )
   with_tool(() => {
-    answer = run_command("curve {each("--graph ring --nodes 4", "missing")} {request}")
-    expect answer.exit_code == 2 and answer.stdout == ""
-    said = answer.stderr.words().map(word => word.trim_chars(punctuation))
+    reason = refusal_of("curve {each("--graph ring --nodes 4", "missing")} {request}")
+    said = reason.words().map(word => word.trim_chars(punctuation))
     expect words.words().all(word => said.has(word))
   })
 }
@@ -546,21 +544,12 @@ test "--from may be at its limits" with scenarios {
     each(("--from 0", "0.0000"), ("--from -0", "0.0000"), ("--from 1e-100 --log", "1.0000e-100"))
   with_tool(() => {
     expect run_command("curve pair --trials 1 --steps 1 {no_time} {request}")
-      == plotted(means_header, [
+      == printed_csv(means_header, [
         "pair,2,5,{first},1.0000,0.0000,0.0000,0.0000,1.0000,7.0000,2.0000,,0,0",
         "pair,2,5,1.0000e-9,1.0000,0.0000,0.0000,0.0000,1.0000,7.0000,2.0000,,0,0",
       ])
   })
 }
-
-// The lines below the header, as cells.
-fn cells_of(command: Str) -> List<List<Text>> {
-  lines = run_command(command).stdout.lines().map(line => "{line}")
-  expect lines.size > 1
-  lines[1..].map(line => line.split(',').map(cell => "{cell}"))
-}
-
-fn number_in(cell: Str) -> F64 { cell.to_float() else panic("the cell has a number") }
 
 test "curve runs compare's trials in compare's order, whatever the moments" with scenarios {
   (option, _) = each_network_option()
@@ -623,9 +612,7 @@ test "curve refuses what compare refuses, in the same words" with scenarios {
     "pair --loss 1",
   )
   with_tool(() => {
-    answer = run_command("curve {request} {no_time}")
-    expect answer.exit_code == 2 and answer.stdout == ""
-    expect answer == run_command("compare {request} {no_time}")
+    expect refusal_of("curve {request} {no_time}") == refusal_of("compare {request} {no_time}")
   })
 }
 
@@ -667,7 +654,7 @@ test "curve's weights are those of the rounded votes, with halves away from zero
   with_tool(() => {
     input = file_of(["2.5", "-0.5", "0.5", "-6.5", "-0.49"])
     command = "curve - --max-time 4 --steps 2 --trials 1 --each"
-    expect run_command(command, input: input) == plotted(each_header, [
+    expect run_command(command, input: input) == printed_csv(each_header, [
       "-,5,-4,197854906617799,0.0000,2,0,1,0,2,4,8,0,0",
       "-,5,-4,197854906617799,2.0000,2,0,1,0,2,3,7,0,0",
       "-,5,-4,197854906617799,4.0000,2,0,1,0,2,3,7,0,0",
@@ -679,7 +666,7 @@ test "rounding goes by the digits, however large the vote" with scenarios {
   with_tool(() => {
     input = file_of(["9223372036854775807.4", "-9007199254740992.5", "0.499999999999999999"])
     command = "curve - --max-time 1 --steps 1 --trials 1 --each"
-    expect run_command(command, input: input) == plotted(each_header, [
+    expect run_command(command, input: input) == printed_csv(each_header, [
       "-,3,9214364837600034814,197854906617799,0.0000,1,0,1,0,1,9223372036854775807,9007199254740993,0,0",
       "-,3,9214364837600034814,197854906617799,1.0000,2,0,0,0,1,9218868437227405311,4503599627370497,0,0",
     ])
@@ -689,7 +676,7 @@ test "rounding goes by the digits, however large the vote" with scenarios {
 test "votes that tie both as written and once rounded are a tie" with scenarios {
   with_tool(() => {
     write_file("readings.txt", file_of(["1.5", "-0.25", "0.25", "-1.50"]))
-    expect run_command("compare readings.txt --csv --trials 2") == listed(0, [
+    expect run_command("compare readings.txt --csv --trials 2") == printed_csv(csv_header, [
       "readings.txt,4,0,197854906617799,an exact tie,13.5223,13.5223,15.7949,147,6,17,0",
       "readings.txt,4,0,146489885476662,an exact tie,29.5038,29.5038,31.1462,359,17,39,0",
     ])
@@ -703,12 +690,13 @@ test "--margin replaces votes that have decimals, whatever rounding does to thei
       "readings.txt",
       each(file_of(["7.75", "0.9", "-1.1"]), file_of(["0.4", "0.4", "-0.6"])),
     )
-    expect run_command("compare readings.txt --margin -1 --csv --trials 2") == listed(0, [
-      "readings.txt,3,-1,197854906617799,minus wins,0.8120,4.5551,8.8682,80,2,12,1",
-      "readings.txt,3,-1,146489885476662,minus wins,0.7174,3.7357,4.4765,41,1,4,0",
-    ])
+    expect run_command("compare readings.txt --margin -1 --csv --trials 2")
+      == printed_csv(csv_header, [
+        "readings.txt,3,-1,197854906617799,minus wins,0.8120,4.5551,8.8682,80,2,12,1",
+        "readings.txt,3,-1,146489885476662,minus wins,0.7174,3.7357,4.4765,41,1,4,0",
+      ])
     expect cells_of("curve readings.txt --margin -1 {no_time}").all(line => line[2] == "-1")
-    expect run_command("compare readings.txt --margin 1.0").exit_code == 2
+    expect refusal_of("compare readings.txt --margin 1.0").contains("--margin")
   })
 }
 
@@ -720,9 +708,8 @@ test "a malformed or oversized vote is refused with its line" with scenarios {
     (file_of(["3.5", "1.0000000000000000001"]), 2),
   )
   with_tool(() => {
-    answer = run_command(command, input: input)
-    expect answer.exit_code == 2 and answer.stdout == ""
-    expect answer.stderr.starts_with("majority: standard input: line {line}: a vote has to ")
+    reason = refusal_of(command, input: input)
+    expect reason.starts_with("standard input: line {line}: a vote has to ")
   })
 }
 
@@ -739,10 +726,9 @@ test "a file is refused, before anything is printed, if rounding would change it
   )
   with_tool(() => {
     write_file("close", file_of(votes.words().map(vote => "{vote}")))
-    expect run_command("{command} close") == refused(
-      "close: rounding would change the result. The votes add up to {written} as written, but to"
+    expect refusal_of("{command} close")
+      == "close: rounding would change the result. The votes add up to {written} as written, but to"
         + " {rounded} once rounded. Multiply them all by 10 to keep the result"
-    )
   })
 }
 
@@ -754,14 +740,10 @@ test "the refusal ends with the smallest power of ten that keeps the result" wit
     ("92233720368547759 -92233720368547759 0.04", "No power of ten can keep the result in 64 bits"),
   )
   with_tool(() => {
-    answer = run_command(command, input: file_of(votes.words().map(vote => "{vote}")))
-    expect answer.exit_code == 2 and answer.stdout == ""
-    expect answer.stderr.ends_with(". {advice}\n")
+    reason = refusal_of(command, input: file_of(votes.words().map(vote => "{vote}")))
+    expect reason.ends_with(". {advice}")
   })
 }
-
-const readme: [u8] = embed "../README.md"
-const two_labs: [u8] = embed "../examples/two-labs.txt"
 
 test "the help and the README say that the crash rate applies while a node is up" with scenarios {
   with_tool(() => {
@@ -797,7 +779,7 @@ test "the README's examples show what the commands print" with scenarios {
     "compare --graph complete --graph ring --margin 0 --margin 1 --margin 8",
     "curve --graph ring --margin 1 --max-time 1000 --log --steps 6",
   )
-  scenarios.run(main, autostart: false, files: [("examples/two-labs.txt", two_labs)], () => {
+  with_tool(() => {
     lines = run_command(command).stdout.lines().map(line => "    {line}")
     shown = lines.map(line => line.trim_end()).join("\n")
     expect readme.contains("    $ tmp/main {command}\n{shown}\n\n")
@@ -929,7 +911,7 @@ test "curve quotes a file's name, and sets the file beside a standard graph" wit
   with_tool(() => {
     write_file("lab,2.txt", "vote a 3\nvote b -4\nlink a b\n")
     command = "curve lab,2.txt --graph star --nodes 3 --trials 2 --max-time 4 --steps 1"
-    expect run_command(command) == plotted(means_header, [
+    expect run_command(command) == printed_csv(means_header, [
       `"lab,2.txt",2,-1,0.0000,1.0000,0.0000,0.0000,0.0000,1.0000,3.0000,4.0000,0.0000,0,0`,
       `"lab,2.txt",2,-1,4.0000,0.0000,0.0000,0.0000,1.0000,1.0000,0.0000,1.0000,0.0000,2,2`,
       "star,3,0,0.0000,1.0000,0.0000,1.0000,0.0000,1.0000,1.0000,1.0000,0.0000,0,0",
@@ -945,8 +927,7 @@ test "curve quotes a file's name, and sets the file beside a standard graph" wit
 test "a graph that isn't connected is refused" with scenarios {
   with_tool(() => {
     input = "vote a 1\nvote b 1\nvote c -1\nvote d -2\nlink a b\nlink c d\n"
-    expect run_command("run -", input: input)
-      == refused("standard input: no chain of links joins a to c")
+    expect refusal_of("run -", input: input) == "standard input: no chain of links joins a to c"
   })
 }
 
@@ -954,17 +935,16 @@ test "a mistake in a later file is refused with that file's name and line" with 
   with_tool(() => {
     write_file("pair.txt", "vote a 3\nvote b -4\nlink a b\n")
     write_file("twice.txt", "vote a 1\n\nvote b 2\nvote a 1\nlink a b\n")
-    expect run_command("compare pair.txt twice.txt --csv")
-      == refused("twice.txt: line 4: a already has a vote")
+    expect refusal_of("compare pair.txt twice.txt --csv")
+      == "twice.txt: line 4: a already has a vote"
   })
 }
 
 test "a refusal for the delay names the file and its size" with scenarios {
   with_tool(() => {
     write_file("close.txt", "vote a 0.4\nvote b 0.3\nlink a b\n")
-    expect run_command("curve close.txt --delay 1e9 --max-time 1e9") == refused(
-      "close.txt: too many messages would pile up. The number of nodes, here 2, times the smaller"
+    expect refusal_of("curve close.txt --delay 1e9 --max-time 1e9")
+      == "close.txt: too many messages would pile up. The number of nodes, here 2, times the smaller"
         + " of --delay and --max-time can be at most 2000000"
-    )
   })
 }
