@@ -58,7 +58,11 @@ pub fn Group.with_votes(self, votes: [Int]) -> Group {
 }
 
 // The whole numbers that the nodes start with.
-pub fn Group.votes(self) -> List<Int> { @readings.map(reading => reading.vote) }
+pub fn Group.votes(self) -> List<Int> {
+  claim result.size == @readings.size and every id, vote in result { vote == @readings[id].vote }
+
+  @readings.map(reading => reading.vote)
+}
 
 pub fn Group.total(self) -> i128 {
   claim result == @votes().sum()

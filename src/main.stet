@@ -11,11 +11,11 @@ import ./group_file
 import ./options { Curve, Options, Selection, with_limit }
 import ./planning
 import ./plot
+import ./refusal { Refusal }
 import ./rounding
 import ./shape { Shape }
 import ./story
 import ./trial { Trial }
-import ./refusal { Refusal }
 
 // No command builds a standard graph, or starts an experiment, that's beyond the limits.
 claim before Shape.build(kind, size) {
@@ -109,6 +109,11 @@ fn run_experiments(
 
   // A refusal prints nothing, and never waits for a graph to be built.
   claim if fails { Console.print never called and Shape.build never called }
+
+  // A curve always has a moment to show.
+  claim before Experiment.run(moments: times) {
+    if output is :curve(_) { times.size > 0 }
+  }
 
   // CSV begins with its header, and what's printed after an experiment is that experiment's lines.
   claim before Console.print(text) {

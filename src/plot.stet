@@ -79,6 +79,7 @@ fn mean_cells(results: Results, at: Size) -> List<Text> {
   // No mean leaves out a trial.
   claim before mean(values) { values.size == results.trials.size }
 
+  // There may be a million, so they aren't copied.
   snapshots: List<read Snapshot> = results.trials.map(trial => trial.snapshots[at])
   plus_weights = snapshots.map(snapshot => snapshot.plus_weight)
   minus_weights = snapshots.map(snapshot => snapshot.minus_weight)
