@@ -17,6 +17,9 @@ Build it with `stet build`, which writes `tmp/main`.
 A file has lines of `vote NAME NUMBER` and `link NAME NAME`, as in
 [examples/two-labs.txt](examples/two-labs.txt). The graph has to be connected. `-` is standard input.
 
+**A file that's cut short may be read as a whole one,** because the format has no end mark. If a last line of
+`vote b -12` is cut to `vote b -1`, the other side may win, with no warning.
+
     $ tmp/main run examples/two-labs.txt
     6 nodes, 7 links, total +1
     + and - hold weight, p and m only lean plus or minus, . is undecided
@@ -151,7 +154,8 @@ of nodes, times the smaller of `--delay` and `--max-time`, is at most 2000000.**
 nodes times `--delay`. A command is refused if any of its graphs or files is beyond that.
 
 The exit code is 0 if every trial was certified, 1 if one ran out of time, and 2 for a mistake in the
-input. For `curve`, running out of time is no failure, and the code is 0.
+input. For `curve`, running out of time is no failure, and the code is 0. If the output can't be written, as on
+a full disk, the program says so and exits with 101.
 
 The work grows as nodes × time: a margin of one among 1,000 nodes takes seconds a trial on a grid, and
 much longer on a line. Heavy loss is costly too: the time grows as 1 / (1 - loss)⁴, so two-labs.txt settles

@@ -1,5 +1,5 @@
 // Exits with 0 if all went well, 1 if a trial of `run` or `compare` ran out of time, and 2 for a
-// mistake in the input.
+// mistake in the input. If the output can't be written, the runtime exits with 101.
 import cli
 import io
 import system

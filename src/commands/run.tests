@@ -41,6 +41,15 @@ test "a comment doesn't hide the votes below it when lines end in CR alone" with
   })
 }
 
+// README.md warns of this.
+test "a file that's cut short may be read as a whole one" with scenarios {
+  (last_vote, verdict) = each(("-12\n", "minus wins"), ("-1", "plus wins"))
+  with_tool(() => {
+    expect run_command("run -", input: "link a b\nvote a 5\nvote b {last_vote}").stdout
+      .contains("\ncertified: {verdict}, at ")
+  })
+}
+
 test "a run that's out of time announces nothing, and exits with 1" with scenarios {
   with_tool(() => {
     late = run_command("run pair --loss 0.99 --max-time 3")
