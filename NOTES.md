@@ -55,8 +55,7 @@
 - `--loss`, `--duplication` and `--crash-rate` have to be less than 1.
 
 ### Experiments
-- `--margin` deals votes of +1 and -1 at random for each trial, with one 0 if the numbers need it. It
-  can't be larger than the number of nodes.
+- `--margin` deals one vote of 0 if the numbers need it. It can't be larger than the number of nodes.
 - With no `--graph`, `compare` and `curve` use every standard graph, unless given files and no `--nodes`.
 - A grid is as square as it can be, and doesn't wrap. A random graph is a random tree with about one more
   link for each node. It's drawn once from `--seed`, and shared by the trials.

@@ -1,24 +1,89 @@
 # Exact majority by encounters
 
-Tiny nodes find the sign of the sum of their votes by meeting in pairs, on a simulated network that
-loses, repeats and reorders messages, and crashes nodes in the middle of a step.
+This program is for physics students who want to see how local encounters can produce an exact group decision.
+You give it a contact graph with a signed vote on each node. The nodes only ever meet in pairs, on a simulated
+network that loses messages and crashes nodes, and yet they all find out which side is ahead, even if it's by
+one vote. The program compares how long that takes on different graphs, and with narrower or wider margins.
 
-- **Meeting.** Two nodes average their votes in whole numbers, so opposite votes cancel. A node that's
-  left with 0 leans toward the side that it last saw ahead, so the surviving side spreads.
-- **Handshake.** One node freezes its vote and offers it until it's answered. The other saves the first
-  one's share in a receipt, and gives the same answer however often it's asked.
-- **Certificate.** A collector takes consistent head counts while the meetings go on. It announces a
+Its three main rules are proved, and much of the rest is only tested. [How sure is it?](#how-sure-is-it) says which.
+
+## Find a majority, and compare settling times
+
+Build the program with `stet build`, which writes `tmp/main`. Then describe a group in a file, with a line of
+`vote NAME NUMBER` for each node, and a line of `link NAME NAME` for each pair that can meet. The graph has to be
+connected. This one comes with the program:
+
+    $ cat examples/two-labs.txt
+    # Two labs that only talk through cy and di. Most people vote minus, but the total is +1.
+    vote ann 9
+    vote bo 4
+    vote cy -1
+    vote di -3
+    vote ed -3
+    vote flo -5
+
+    link ann bo
+    link bo cy
+    link cy ann
+    link cy di
+    link di ed
+    link ed flo
+    link flo di
+
+`compare` runs 25 trials of it, each with its own random meetings and faults:
+
+    $ tmp/main compare examples/two-labs.txt
+    graph                  nodes  margin  verdict    trials  certified  settled   10%   90%
+    examples/two-labs.txt      6      +1  plus wins   25/25       47.4     42.3  24.4  61.7  ########################
+
+    Certified and settled are median times. 10% and 90% are percentiles of the settling
+    time, and the bar is its median. A ? means that --max-time came first.
+
+The margin is the sum of the votes, and all 25 trials found that plus wins. A trial has *settled* once every node
+backs the winner, or in a tie, once all the votes have canceled. It's *certified* a little later, when a head count
+confirms that. In a unit of time, each node wakes once on average, to make or repeat an offer to meet.
+
+To see what the graph and the margin do to those times, choose some standard graphs. They have 36 nodes unless
+you give `--nodes`. For each trial, `--margin` deals out votes of +1 and -1 at random, which add up to that margin.
+
+    $ tmp/main compare --graph complete --graph ring --margin 0 --margin 1 --margin 8
+    graph     nodes  margin  verdict       trials  certified  settled    10%    90%
+    complete     36       0  an exact tie   25/25       61.5     53.1   24.8  143.8  ###
+    complete     36      +1  plus wins      25/25      162.4    155.6   87.9  244.8  #######
+    complete     36      +8  plus wins      25/25       32.5     23.4   14.2   39.1  #
+    ring         36       0  an exact tie   25/25      222.2    215.8  115.1  391.3  ##########
+    ring         36      +1  plus wins      25/25      573.0    565.3  366.5  963.9  ########################
+    ring         36      +8  plus wins      25/25       95.8     86.1   20.4  138.2  ####
+
+    Certified and settled are median times. 10% and 90% are percentiles of the settling
+    time, and the bar is its median. A ? means that --max-time came first.
+
+Each row is an *experiment*, which is all the trials of one graph, size and margin. The standard graphs are
+complete, random, grid, star, ring and line, and the first command below tries them all. The second sets your own
+graph beside a ring, and the third prints every trial as CSV.
+
+    tmp/main compare
+    tmp/main compare examples/two-labs.txt --graph ring --nodes 6 --margin 1
+    tmp/main compare --graph ring --nodes 16 --nodes 32 --nodes 64 --margin 1 --trials 100 --csv
+
+The rows of a comparison share their trial seeds, so they aren't independent samples. Similar graphs can
+share a trial's luck, and a statistical test between two rows has to allow for that.
+
+## How the nodes decide
+
+- When two nodes meet, they average their votes in whole numbers, so opposite votes cancel. What a node has left is
+  its *weight*. A node that's left with 0 leans toward the side that it last saw ahead, so the surviving side spreads.
+- A handshake keeps the votes intact when messages are lost, repeated or reordered, or a node crashes in the middle
+  of a step. One node freezes its vote and offers it until it's answered. The other saves the first one's share in
+  a receipt, and gives the same answer however often it's asked.
+- A collector takes consistent head counts while the meetings go on, and never adds up the votes. It certifies a
   winner when all back one side and some weight is left, and a tie when no weight is left.
 
-Build it with `stet build`, which writes `tmp/main`.
+To read these rules in the code, start with [src/node.stet](src/node.stet) and [src/collector.stet](src/collector.stet).
 
-## Follow one vote
+## Follow one trial
 
-A file has lines of `vote NAME NUMBER` and `link NAME NAME`, as in
-[examples/two-labs.txt](examples/two-labs.txt). The graph has to be connected. `-` is standard input.
-
-**A file that's cut short may be read as a whole one,** because the format has no end mark. If a last line of
-`vote b -12` is cut to `vote b -1`, the other side may win, with no warning.
+`run` prints a timeline of a single trial.
 
     $ tmp/main run examples/two-labs.txt
     6 nodes, 7 links, total +1
@@ -41,53 +106,8 @@ A file has lines of `vote NAME NUMBER` and `link NAME NAME`, as in
     settled:   at 73.5
     certified: plus wins, at 74.7, by count 28
 
-`held` and `in transit` always add up to the total. `canceled` is when at most one side had weight left,
-and `settled` is when every node backed the winner, or in a tie, when no weight was left. Add `--trace` to
-see every message and crash.
-
-## Votes with decimals
-
-A vote is a whole number, which may be followed by a point and 1 to 18 digits: `7`, `2.6`, `-1.25`, `+3.0`.
-Forms such as `.5`, `5.`, `2,5` and `1e3` are refused, and so is a 19th decimal.
-
-Nodes hold whole numbers, so all three commands round each vote to the nearest one, with halves going away
-from zero. So 2.5 becomes 3, -0.5 becomes -1, and 0.4 becomes 0, which starts undecided. Rounding goes by
-the digits as they're written, and the rounded vote has to fit in 64 bits. Every total, margin and weight
-that's printed comes from the rounded votes.
-
-**A file is refused if rounding would change its result.** Votes of 0.4, 0.4, 0.4 and -0.6 add up to +0.6,
-but round to a total of -1, so the nodes would certify the wrong side. The same goes for a tie that would
-become a win, and a win that would become a tie. The refusal gives the smallest power of ten to multiply all
-the votes by, so that the file is accepted with its result as written. Here that's 10, for 4, 4, 4 and -6. If no
-power can do that in 64 bits, it says so. `--margin` replaces a file's votes, so with it such a file is accepted.
-
-## Compare graphs and margins
-
-    $ tmp/main compare --graph complete --graph ring --margin 0 --margin 1 --margin 8
-    graph     nodes  margin  verdict       trials  certified  settled    10%    90%
-    complete     36       0  an exact tie   25/25       61.5     53.1   24.8  143.8  ###
-    complete     36      +1  plus wins      25/25      162.4    155.6   87.9  244.8  #######
-    complete     36      +8  plus wins      25/25       32.5     23.4   14.2   39.1  #
-    ring         36       0  an exact tie   25/25      222.2    215.8  115.1  391.3  ##########
-    ring         36      +1  plus wins      25/25      573.0    565.3  366.5  963.9  ########################
-    ring         36      +8  plus wins      25/25       95.8     86.1   20.4  138.2  ####
-
-    Certified and settled are median times. 10% and 90% are percentiles of the settling
-    time, and the bar is its median. A ? means that --max-time came first.
-
-The standard graphs are complete, random, grid, star, ring and line. You can add your own, and get
-every trial as CSV:
-
-    tmp/main compare
-    tmp/main compare examples/two-labs.txt --graph ring --nodes 6 --margin 1
-    tmp/main compare --graph ring --nodes 16 --nodes 32 --nodes 64 --margin 1 --trials 100 --csv
-
-`--nodes` and `--trials` are each at most 1000000. The complete graph has at most 4000 nodes, even when it
-comes by default, so for a larger size choose the other graphs with `--graph`. Your own file may be larger.
-Near the limits, allow about 1 GB of memory for each core, since trials run side by side.
-
-The rows of a comparison share their trial seeds, so they aren't independent samples. Similar graphs can
-share a trial's luck, and a statistical test between two rows has to allow for that.
+The weight that's `held` and the weight `in transit` always add up to the total. `canceled` is when at most one
+side had weight left. Add `--trace` to see every message and crash.
 
 ## Plot how the votes cancel
 
@@ -133,10 +153,30 @@ vary far more than the square root law says. With `curve --graph ring --margin 0
 perfect network it's 1.2 and 16. So study fluctuations on that network, with
 `--loss 0 --duplication 0 --crash-rate 0 --delay 1e-6`.
 
+## Files, and votes with decimals
+
+Wherever a command takes a file, `-` means standard input.
+
+**A file that's cut short may be read as a whole one,** because the format has no end mark. If a last line of
+`vote b -12` is cut to `vote b -1`, the other side may win, with no warning.
+
+A vote is a whole number, which may be followed by a point and 1 to 18 digits: `7`, `2.6`, `-1.25`, `+3.0`.
+Forms such as `.5`, `5.`, `2,5` and `1e3` are refused, and so is a 19th decimal.
+
+Nodes hold whole numbers, so all three commands round each vote to the nearest one, with halves going away
+from zero. So 2.5 becomes 3, -0.5 becomes -1, and 0.4 becomes 0, which starts undecided. Rounding goes by
+the digits as they're written, and the rounded vote has to fit in 64 bits. Every total, margin and weight
+that's printed comes from the rounded votes.
+
+**A file is refused if rounding would change its result.** Votes of 0.4, 0.4, 0.4 and -0.6 add up to +0.6,
+but round to a total of -1, so the nodes would certify the wrong side. The same goes for a tie that would
+become a win, and a win that would become a tie. The refusal gives the smallest power of ten to multiply all
+the votes by, so that the file is accepted with its result as written. Here that's 10, for 4, 4, 4 and -6. If no
+power can do that in 64 bits, it says so. `--margin` replaces a file's votes, so with it such a file is accepted.
+
 ## The network
 
-Time is continuous, and each node wakes to make or repeat an offer once in a unit, on average. All three
-commands take these options. For a nearly perfect network, use
+All three commands take these options. For a nearly perfect network, use
 `--loss 0 --duplication 0 --crash-rate 0 --delay 1e-6`.
 
 | Option | Default | Meaning |
@@ -149,75 +189,105 @@ commands take these options. For a nearly perfect network, use
 | `--max-time` | none | when to give up on a trial. `curve` requires it |
 | `--seed` | 1 | the same seed gives the same output |
 
+## Limits and exit codes
+
+`--nodes` and `--trials` are each at most 1000000. The complete graph has at most 4000 nodes, even when it
+comes by default, so for a larger size choose the other graphs with `--graph`. Your own file may be larger.
+Near the limits, allow about 1 GB of memory for each core, since trials run side by side.
+
 Nodes go on sending while their messages travel, so a long delay fills the memory with messages. **The number
 of nodes, times the smaller of `--delay` and `--max-time`, is at most 2000000.** With no `--max-time`, that's the
 nodes times `--delay`. A command is refused if any of its graphs or files is beyond that.
+
+The work grows as nodes × time: a margin of one among 1,000 nodes takes seconds a trial on a grid, and
+much longer on a line. Heavy loss is costly too: the time grows as 1 / (1 - loss)⁴, so two-labs.txt settles
+at about 400 with `--loss 0.5`, and 200,000 with `--loss 0.9`. `run` prints its rows as they come, and
+`compare --csv` and `curve` print each experiment as soon as its trials are done, so stopping them keeps those.
+The table only comes at the end, so give a long one `--max-time`.
 
 The exit code is 0 if every trial was certified, 1 if one ran out of time, and 2 for a mistake in the
 input. For `curve`, running out of time is no failure, and the code is 0. If the output can't be written, as on
 a full disk, the program says so and exits with 101.
 
-The work grows as nodes × time: a margin of one among 1,000 nodes takes seconds a trial on a grid, and
-much longer on a line. Heavy loss is costly too: the time grows as 1 / (1 - loss)⁴, so two-labs.txt settles
-at about 400 with `--loss 0.5`, and 200,000 with `--loss 0.9`. `run` prints its rows as they come, and
-`compare --csv` and `curve` print each experiment (one graph, size and margin) as soon as its trials are done,
-so stopping them keeps those. The table only comes at the end, so give a long one `--max-time`.
-
 ## How sure is it?
 
-**Proved,** of the code that the commands run, for any number of nodes and any order of meetings, losses,
-repeats and crashes:
+### The three main rules are proved
 
-| What's proved | Where |
-|-|-|
-| The sum of all votes, including those in unfinished exchanges, never changes during a trial. The weight held and the weight in transit add up to it. | [network](src/network.stet), [simulation](src/simulation.stet), [trial](src/trial.stet) |
-| A certified winner matches the sign of that total. An exact tie is never certified as a win, nor a win as a tie. A certificate is never taken back. | [network](src/network.stet) |
-| Once a winner is certified, every node holds weight for it or leans toward it. Once a tie is, no node holds any weight. | [network](src/network.stet) |
-| A meeting leaves two whole numbers that add up as before and differ by at most one. It counts once the partner has saved it. Nothing else changes a vote, not even a crash. | [vote](src/vote.stet), [network](src/network.stet) |
-| Each node starts with the vote that its trial was given for it, and only makes offers to its contacts. `--margin` leaves the contacts as they were. | [network](src/network.stet), [simulation](src/simulation.stet), [experiment](src/experiment.stet) |
-| A trial reports just the verdict that its collector certified. | [trial](src/trial.stet) |
-| Rounding a vote gives the nearest whole number, halves away from zero, and fails only if that doesn't fit in 64 bits. Opposite votes round to opposites, if both fit. | [reading](src/reading.stet) |
-| No trial begins with votes whose result (plus, minus or a tie) was changed by rounding. The check for that refuses no other votes. | [group](src/group.stet), [trial](src/trial.stet) |
-| The last line of a finished `run` announces the true result for the votes that it read, both before and after rounding, or else says that nothing was certified. | [main](src/main.stet), [story](src/story.stet) |
-| The votes that `--margin` deals add up to the margin. Each verdict in `compare`'s table or CSV is the true result for the margin beside it, or `none`. | [experiment](src/experiment.stet), [comparison](src/comparison.stet) |
-| A trial's running counts and weights always match its nodes' votes. | [tally](src/tally.stet), [trial](src/trial.stet) |
-| In every line of `curve`, the two weights differ by exactly the margin, even when they're means rounded to four decimals. | [plot](src/plot.stet) |
-| At each of a curve's moments, every trial's five counts add up to the number of nodes. Each mean has as many values as there are trials, and is exact until it's rounded, halves up. | [plot](src/plot.stet), [statistics](src/statistics.stet) |
-| Pausing a trial, as `curve` does at each moment, changes nothing in its simulation but the time that's shown, and draws no random number. | [simulation](src/simulation.stet) |
-| `compare --csv` and `curve` print a header, then each experiment's lines, and nothing else. They write out each experiment before they start any more work, or end. | [main](src/main.stet) |
-| No standard graph is built with more than 1000000 nodes, nor a complete one with more than 4000. No experiment has more than 1000000 trials, nor a curve more than 1000000 steps times trials. | [main](src/main.stet) |
-| No run or experiment starts if its nodes, times the smaller of its delay and its time limit, come to more than 2000000. The check for that refuses nothing else. That its trials then keep to that delay and limit is only tested. | [main](src/main.stet), [backlog](src/backlog.stet) |
-| A command that's refused for its files, its margins or its delay has printed nothing on standard output, and built no standard graph. | [main](src/main.stet) |
+These hold of the code that the commands run, for any number of nodes, and any order of meetings, losses, repeats
+and crashes. They're stated in [src/network.stet](src/network.stet).
 
-**Where the proofs stop.**
-- **Faults.** They assume that a node saves each step all at once before it sends anything, and never loses
-  what it saved. They also assume that the collector never crashes, and that no message is forged or corrupted.
-- **Reading a file** is only tested. That includes turning each vote's digits into a number, passing it to the
-  rounding, and keeping what was rounded off. The rules above about the result before rounding rely on that.
-- **Setting up `compare` and `curve`** is only tested: choosing the graphs and margins, building the standard
-  graphs, and passing a file's votes and links on to its trials. For `run`, that last step is proved.
-- **Printing** is only tested, apart from what the table above says. That includes the digits, signs and layout,
-  that no line is missing, and the exit codes.
-- **Measurements** are only tested: every time that's reported, `weight_error`, `settled` and `certified`.
-  So is that each count and weight in a line of `curve` comes from the right trials and moment, and goes in
-  the right column.
-- **Finishing.** They don't say that a result is ever reached, or that the program never runs out of memory or
-  panics. Indexes and sums that aren't proved safe are checked as it runs, and so are the options' ranges.
+1. The sum of all votes, including those in unfinished exchanges, never changes during a trial.
+2. A certified winner always matches the sign of the original total.
+3. An exact tie is never certified as a win, nor a win as a tie.
 
-**Only tested:**
-- A result is reached on every standard graph, through every kind of fault, even with a margin of one.
-- Each option and its default reach the network. Losses, repeats, delays, crashes and downtimes are
-  measured against their rates, each kind of crash does what its name says, and any message may arrive next.
-- A trial's times and counts, and the timeline's rows, agree with a plain version that looks at every
-  node. The mean settling time on a complete graph agrees with its exact formula.
-- Whatever the moments, `curve` has the trials of `compare`, which settle and are certified at the same times,
-  and none runs past `--max-time`. Its counts are those of `run`, and its means those of its `--each` lines.
-- A curve's moment is printed to the nearest last digit, and never as zero if it's above 0.
-- A comparison or a curve that's stopped leaves its header and its finished experiments in a file or a pipe.
-- A request beyond a limit is refused with a message that gives the limit, and one at a limit is accepted.
-- A refusal for rounding advises the smallest power of ten that gets the file accepted, with its result as
-  written, and only says that there's none if none does.
-- Setting up a trial takes the same memory however many links its graph has.
-- A seed repeats its run, and the three examples of output above are what the commands print.
+The original total here is that of the whole numbers that a trial starts with. Rounding is covered below.
 
-To read the rules, start with [src/node.stet](src/node.stet) and [src/collector.stet](src/collector.stet).
+The proofs assume that a node saves each step all at once before it sends anything, and never loses what it saved.
+They also assume that the collector never crashes, and that no message is forged or corrupted. They don't say that
+a result is ever reached, or that the program never runs out of memory or panics. Indexes and sums that aren't
+proved safe are checked as it runs, and so are the options' ranges.
+
+### What else is proved
+
+**Meetings and certificates** ([network](src/network.stet), [simulation](src/simulation.stet),
+[trial](src/trial.stet), [tally](src/tally.stet))
+- Each node starts with the vote that its trial was given for it, and only makes offers to its contacts.
+- A meeting leaves two whole numbers that add up as before and differ by at most one. It counts once the partner
+  has saved it. Nothing else changes a vote, not even a crash.
+- A certificate is never taken back. Once a winner is certified, every node holds weight for it or leans toward it,
+  and once a tie is, no node holds any weight.
+- A trial reports just the verdict that its collector certified. Its running counts and weights always match its
+  nodes' votes, and the weight held and the weight in transit add up to the total.
+
+**Rounding and margins** ([reading](src/reading.stet), [rounding](src/rounding.stet),
+[experiment](src/experiment.stet))
+- Rounding a vote gives the nearest whole number, halves away from zero, and fails only if that doesn't fit in
+  64 bits. Opposite votes round to opposites, if both fit.
+- No trial begins with votes whose result was changed by rounding, and the check for that refuses no other votes.
+- The votes that `--margin` deals add up to the margin, and the contacts stay as they were.
+
+**Output** ([main](src/main.stet), [comparison](src/comparison.stet), [plot](src/plot.stet),
+[statistics](src/statistics.stet))
+- The trial of `run` has the votes and contacts that were read. When it ends, its last line announces their true
+  result, both before and after rounding, or else says that nothing was certified.
+- Each verdict in `compare`'s table or CSV is the true result for the margin beside it, or `none`.
+- In every line of `curve`, the two weights differ by exactly the margin, even when they're rounded means. At each
+  moment, every trial's five counts add up to the number of nodes. Each mean has as many values as there are
+  trials, and is exact until it's rounded, halves up.
+- Pausing a trial, as `curve` does at each moment, changes nothing in its simulation but the time that's shown,
+  and draws no random number.
+- `compare --csv` and `curve` print a header, then each experiment's lines, and nothing else. They write out each
+  experiment before they build another graph, start another experiment or end.
+
+**Limits and refusals** ([main](src/main.stet), [backlog](src/backlog.stet))
+- No standard graph is built with more than 1000000 nodes, nor a complete one with more than 4000. No experiment
+  has more than 1000000 trials, nor a curve more than 1000000 steps times trials.
+- No run or experiment starts if its nodes, times the smaller of its delay and its time limit, come to more than
+  2000000. The check for that refuses nothing else.
+- A command that's refused for its files, its margins or its delay has printed nothing on standard output. Nor has
+  `compare` or `curve` built a standard graph by then.
+
+### What is only tested
+
+- **Finishing.** The tests reach a result on every standard graph, through every kind of fault, even with a margin
+  of one.
+- **Reading a file.** That includes turning each vote's digits into a number, and passing it through the rounding
+  to its node. What's proved about the result before rounding relies on this. It's also only tested that a refusal
+  advises the smallest power of ten that works, and only says that there's none if none does.
+- **Setting up experiments.** That covers choosing the graphs and margins, building the standard graphs, and passing
+  a file's votes and links to the trials of `compare` and `curve`. The tests also check that a seed repeats its
+  run, and that setting up a trial takes the same memory however many links its graph has.
+- **The network.** The tests check that each option and its default reach the trials, which keep to their delay
+  and their time limit. They measure losses, repeats, delays, crashes and downtimes against their rates, and check
+  that each kind of crash does what its name says, and that any message may arrive next.
+- **Measurements.** A trial's times and counts, and the timeline's rows, are compared with a plain version that
+  looks at every node. The mean settling time on a complete graph, and `weight_error`, are compared with their
+  formulas.
+- **Curves.** The tests check that `curve` has the trials of `compare`, whatever the moments. They compare its
+  counts with those of `run`, and its means with its `--each` lines, to see that each number comes from the right
+  trials and moment, and goes in the right column. They also check that a moment is printed to the nearest last
+  digit, and never as zero if it's above 0.
+- **The rest of the output.** That includes the digits, signs and layout, that no line is missing, and the exit
+  codes. The tests check that a stopped comparison or curve leaves its finished experiments in a file or a pipe,
+  that a refusal gives the limit that was exceeded, and that a request at a limit is accepted. They also run each
+  example above that shows its output.

@@ -1,6 +1,6 @@
 // The help and README.md say what the commands do.
 import server/scenarios { run_command }
-import ../main { cells_of, with_tool }
+import ../main { cells_of, two_labs, with_tool }
 
 const readme: [u8] = embed "../../README.md"
 
@@ -44,16 +44,25 @@ test "the README warns that the network adds to weight_error, and names the one 
     and found.contains("--loss 0 --duplication 0 --crash-rate 0 --delay 1e-6")
 }
 
+fn does_readme_show(command: Str, output: Str) -> Bool {
+  shown = output.lines().map(line => "    {line}").map(line => "{line.trim_end()}").join("\n")
+  readme.contains("    $ {command}\n{shown}\n\n")
+}
+
+test "the README shows the file that its examples use" {
+  text = two_labs.utf8() else panic("the example is text")
+  expect does_readme_show("cat examples/two-labs.txt", text)
+}
+
 // This also notices a change that gives an old seed a different run.
 test "the README's examples show what the commands print" with scenarios {
   command = each(
+    "compare examples/two-labs.txt",
     "run examples/two-labs.txt",
     "compare --graph complete --graph ring --margin 0 --margin 1 --margin 8",
     "curve --graph ring --margin 1 --max-time 1000 --log --steps 6",
   )
   with_tool(() => {
-    lines = run_command(command).stdout.lines().map(line => "    {line}")
-    shown = lines.map(line => line.trim_end()).join("\n")
-    expect readme.contains("    $ tmp/main {command}\n{shown}\n\n")
+    expect does_readme_show("tmp/main {command}", run_command(command).stdout)
   })
 }
