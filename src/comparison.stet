@@ -27,11 +27,12 @@ pub fn as_table(experiments: [Results]) -> Text {
     }
   }
 
-  slowest = experiments.filter_map(results => settled_by(results, 50)).max_by(time => time) else 0.0
+  medians = experiments.map(results => settled_by(results, 50))
+  slowest = medians.filter_map(median => median).max_by(time => time) else 0.0
   var cells: List<List<Text>> = [
     ["graph", "nodes", "margin", "verdict", "trials", "certified", "settled", "10%", "90%"],
   ]
-  for results in experiments {
+  for at, results in experiments {
     verdicts = results.trials.filter_map(trial => trial.outcome.verdict)
     cells.push([
       results.label,
@@ -40,10 +41,10 @@ pub fn as_table(experiments: [Results]) -> Text {
       verdict_cell(verdicts.first()),
       "{verdicts.size}/{results.trials.size}",
       time_cell(percentile(results.trials.map(trial => trial.outcome.certified_at), 50)),
-      time_cell(settled_by(results, 50)),
+      time_cell(medians[at]),
       time_cell(settled_by(results, 10)),
       time_cell(settled_by(results, 90)),
-      bar(settled_by(results, 50), slowest),
+      bar(medians[at], slowest),
     ])
   }
 
